@@ -1,0 +1,24 @@
+// Sheets that several modules' tests share.
+import ./sheet { Minutes, Name, Sheet }
+import ./sound { Level }
+
+// Builds a sheet at 85 dB(A) and 3 dB. Every shift is 480 minutes.
+pub fn sheet_of(stations: [(Str, Level?)], jobs: [(Str, List<Minutes>)]) -> Sheet {
+  var built = Sheet.new()
+  for (name, level) in stations { built.add_station(Name(name), level) }
+  for job, (name, minutes) in jobs {
+    built.add_job(Name(name), 480)
+    for station, spent in minutes { built.set_minutes(job, station, spent) }
+  }
+
+  built
+}
+
+// A minute at the press counts as 8 at the limit, at the saw as 2, and in packing as a quarter. So
+// the operator has 214.06% of a dose, the packer 25%, and the fitter at least 62.5%.
+pub fn factory() -> Sheet {
+  sheet_of(
+    [("Press", 94), ("Saw", 88), ("Packing", 79), ("Boiler", none)],
+    [("Operator", [90, 120, 270, 0]), ("Packer", [0, 0, 480, 0]), ("Fitter", [0, 120, 240, 120])],
+  )
+}
