@@ -1,6 +1,6 @@
 import ./samples { factory }
 
-test "a new station is unmeasured time that nobody spends yet" {
+test "nobody spends time at a new station yet" {
   var grid = factory()
   grid.add_station("Lathe", none)
   expect grid.jobs[0].minutes == [90, 120, 270, 0, 0] and grid.jobs[0].minutes_left() == 0

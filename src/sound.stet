@@ -20,21 +20,39 @@ pub type Exposure = i128
 pub type Intensity = Exposure where 1 <= it <= 1 << 96
 
 const unit_bits = 40
-const float_fraction_bits = 52
+const factor_bits = 52
 
 pub const full_dose: Exposure = (8 * 60) << unit_bits
 
-// Returns the exposure from one minute at this level, which doubles with each exchange rate. It's
-// rounded up, so no sound counts as nothing.
-pub fn Criteria.intensity(self, level: Level) -> Intensity {
-  excess = level.units - @limit.units
-  step = @exchange_rate.units
+// A number from 1 up to 2, in units of 2^-52.
+type Factor = Int where 1 << factor_bits <= it < 2 << factor_bits
 
-  // Only the part of a doubling that's left over needs floating point, so whole ones are exact.
-  part = (F64(excess.floor_mod(step)) / F64(step)).exp2()
-  digits = part.ldexp(float_fraction_bits).to_int() else panic("a part is between 1 and 2")
-  shift = excess.floor_div(step) + unit_bits - float_fraction_bits
-  if shift >= 0 { i128(digits) << shift } else { ((i128(digits) - 1) >> -shift) + 1 }
+// `factors[steps][step]` is 2^(step / steps), for every exchange rate in tenths of a decibel. It's
+// the only floating point, and is worked out when the program is built.
+const factors: [[Factor; 100]; 101] = all_factors()
+
+fn all_factors() -> [[Factor; 100]; 101] {
+  var rows: [[Factor; 100]; 101] = [[1 << factor_bits; 100]; 101]
+  for steps in 1..=100 {
+    for step in 0..steps {
+      factor = (F64(step) / F64(steps)).exp2()
+      rows[steps][step] = factor.ldexp(factor_bits).to_int() else panic("it's below 2^53")
+    }
+  }
+
+  rows
+}
+
+// Returns the exposure from one minute at this level, which doubles with each exchange rate. Whole
+// doublings are exact, and what's left below one unit is rounded up, so no sound counts as nothing.
+pub fn Criteria.intensity(self, level: Level) -> Intensity {
+  claim never panics
+
+  excess = level.units - @limit.units
+  steps = @exchange_rate.units
+  factor = i128(factors[steps][excess.floor_mod(steps)])
+  shift = excess.floor_div(steps) + unit_bits - factor_bits
+  if shift >= 0 { factor << shift } else { ((factor - 1) >> -shift) + 1 }
 }
 
 // Returns the share of a full dose in tenths of a percent, rounded up.
