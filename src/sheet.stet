@@ -93,3 +93,8 @@ pub fn Sheet.set_shift(edit self, job: Size, shift: Shift) { @jobs[job].shift = 
 pub fn Sheet.set_minutes(edit self, job: Size, station: Size, minutes: Minutes) {
   @jobs[job].minutes[station] = minutes
 }
+
+pub fn Sheet.move_minutes(edit self, job: Size, source: Size, target: Size, minutes: Minutes) {
+  @jobs[job].minutes[source] -= minutes
+  @jobs[job].minutes[target] += minutes
+}

@@ -1,0 +1,110 @@
+// The changes that can be tried on a sheet.
+import json { Json }
+import ./sheet { Minutes, Sheet }
+import ./sound { Level }
+
+pub type Cut = Level where it > 0
+pub type SwapMinutes = Minutes where it >= 1
+
+pub data Quieting { station: Size, cut: Cut }
+
+// `job` hands `minutes` at `station` to `other_job`, and takes as many of theirs at
+// `other_station`.
+pub data Swap {
+  job: Size,
+  station: Size,
+  other_job: Size,
+  other_station: Size,
+  minutes: SwapMinutes,
+} where job != other_job and station != other_station, "a swap needs two jobs and two stations"
+
+pub type Change = quiet(Quieting) | swap(Swap)
+
+pub Change is Json { tag = :member("type") }
+
+// Why a change can't be made to a sheet.
+pub type Misfit =
+  | unmeasured(station: Size)
+  | too_quiet(station: Size)
+  | unbalanced(job: Size)
+  | too_few_minutes(job: Size, station: Size)
+
+// Returns whether the sheet has every job and station that this names.
+pub fn Change.is_about(self, grid: Sheet) -> Bool {
+  match self {
+    :quiet(quieting) => quieting.station < grid.stations.size
+    :swap(trade) => max(trade.job, trade.other_job) < grid.jobs.size
+      and max(trade.station, trade.other_station) < grid.stations.size
+  }
+}
+
+pub fn Change.apply(self, edit grid: Sheet) {
+  require @is_about(grid)
+  claim if fails { identical(grid, old grid) }
+  claim grid.criteria == old grid.criteria
+  claim grid.stations.size == old grid.stations.size and grid.jobs.size == old grid.jobs.size
+
+  // Nobody's shift gets longer or shorter.
+  claim every job in 0..grid.jobs.size {
+    grid.jobs[job].shift == (old grid).jobs[job].shift
+      and grid.jobs[job].minutes.sum() == (old grid).jobs[job].minutes.sum()
+  }
+
+  // All of the factory's work still gets done.
+  claim every station in 0..grid.stations.size {
+    minutes_worked(grid, station) == minutes_worked(old grid, station)
+  }
+
+  // An unmeasured station never gains a level.
+  claim every station in 0..grid.stations.size {
+    (grid.stations[station].level is none) == ((old grid).stations[station].level is none)
+  }
+
+  match self {
+    :quiet(quieting) => quieting.apply(edit grid)
+    :swap(trade) => trade.apply(edit grid)
+  }
+}
+
+spec fn minutes_worked(grid: Sheet, station: Int) -> Int {
+  grid.jobs.sum(job => job.minutes.get(station) else 0)
+}
+
+fn Quieting.apply(self, edit grid: Sheet) {
+  level = grid.stations[@station].level else fail Misfit.unmeasured(@station)
+  quieter = Level.of(level - @cut) else fail Misfit.too_quiet(@station)
+  grid.set_level(@station, quieter)
+}
+
+fn Swap.apply(self, edit grid: Sheet) {
+  check_can_give(grid, @job, @station, @minutes)
+  check_can_give(grid, @other_job, @other_station, @minutes)
+  grid.move_minutes(@job, @station, @other_station, @minutes)
+  grid.move_minutes(@other_job, @other_station, @station, @minutes)
+}
+
+fn check_can_give(grid: Sheet, job: Size, station: Size, minutes: Minutes) {
+  if grid.jobs[job].minutes_left() != 0 { fail Misfit.unbalanced(job) }
+  if grid.jobs[job].minutes[station] < minutes { fail Misfit.too_few_minutes(job, station) }
+}
+
+pub fn Change.describe(self, grid: Sheet) -> Text {
+  match self {
+    :quiet(quieting) => "Quiet {grid.stations[quieting.station].name} by {quieting.cut} dB"
+    :swap(trade) => {
+      giver = "{grid.jobs[trade.job].name}'s {grid.stations[trade.station].name}"
+      taker = "{grid.jobs[trade.other_job].name}'s {grid.stations[trade.other_station].name}"
+      "Swap {trade.minutes} min of {giver} for {taker}"
+    }
+  }
+}
+
+pub fn Misfit.describe(self, grid: Sheet) -> Text {
+  match self {
+    :unmeasured(station) => "{grid.stations[station].name} hasn't been measured"
+    :too_quiet(station) => "{grid.stations[station].name} can't go below 0 dB(A)"
+    :unbalanced(job) => "{grid.jobs[job].name}'s minutes don't add up to the shift"
+    :too_few_minutes(job, station) =>
+      "{grid.jobs[job].name} has too few minutes at {grid.stations[station].name}"
+  }
+}
