@@ -88,6 +88,34 @@ fn check_can_give(grid: Sheet, job: Size, station: Size, minutes: Minutes) {
   if grid.jobs[job].minutes[station] < minutes { fail Misfit.too_few_minutes(job, station) }
 }
 
+// Returns the same change for a sheet that has lost a station, or none if it named that station.
+pub fn Change.without_station(self, removed: Size) -> Change? {
+  match self {
+    :quiet(quieting) =>
+      :quiet(Quieting { ..quieting, station: try position_after(quieting.station, removed) })
+    :swap(trade) => {
+      station = try position_after(trade.station, removed)
+      :swap(Swap {
+        ..trade,
+        station,
+        other_station: try position_after(trade.other_station, removed),
+      })
+    }
+  }
+}
+
+// Returns the same change for a sheet that has lost a job, or none if it named that job.
+pub fn Change.without_job(self, removed: Size) -> Change? {
+  :swap(trade) = self else return self
+  job = try position_after(trade.job, removed)
+  :swap(Swap { ..trade, job, other_job: try position_after(trade.other_job, removed) })
+}
+
+fn position_after(position: Size, removed: Size) -> Size? {
+  if position == removed { return none }
+  if position > removed { position - 1 } else { position }
+}
+
 pub fn Change.describe(self, grid: Sheet) -> Text {
   match self {
     :quiet(quieting) => "Quiet {grid.stations[quieting.station].name} by {quieting.cut} dB"

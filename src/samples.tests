@@ -1,6 +1,8 @@
 // Sheets that several modules' tests share.
+import ./change { Quieting, Swap }
 import ./sheet { Minutes, Name, Sheet }
 import ./sound { Level }
+import ./study { Study }
 
 // Builds a sheet at 85 dB(A) and 3 dB. Every shift is 480 minutes.
 pub fn sheet_of(stations: [(Str, Level?)], jobs: [(Str, List<Minutes>)]) -> Sheet {
@@ -21,4 +23,20 @@ pub fn factory() -> Sheet {
     [("Press", 94), ("Saw", 88), ("Packing", 79), ("Boiler", none)],
     [("Operator", [90, 120, 270, 0]), ("Packer", [0, 0, 480, 0]), ("Fitter", [0, 120, 240, 120])],
   )
+}
+
+// The press is 6 dB quieter, and the packer takes on the operator's sawing, which leaves the
+// operator with 57.8% of a dose and the packer with 68.8%.
+pub fn improved_factory() -> Study {
+  var improved = Study.new(factory())
+  improved.try_change(:quiet(Quieting { station: 0, cut: 6 }))
+  improved.try_change(:swap(Swap {
+    job: 0,
+    station: 1,
+    other_job: 1,
+    other_station: 2,
+    minutes: 120,
+  }))
+
+  improved
 }
