@@ -1,0 +1,37 @@
+// Runs the view with no terminal, for tests.
+import extra/term_ui as ui
+import extra/tui { Frame }
+import ./app { App }
+import ./study { Study }
+import ./view
+
+pub const up = "\x1b[A"
+pub const down = "\x1b[B"
+pub const right = "\x1b[C"
+pub const left = "\x1b[D"
+pub const home = "\x1b[H"
+pub const end = "\x1b[F"
+
+pub type Driver { pub state: App, pub session: ui.Session }
+
+pub fn Driver.new(take study: Study, size: (Int, Int) = (80, 24)) -> Driver {
+  Driver { state: App.new(study), session: ui.Session.new(size) }
+}
+
+fn Driver.frame(edit self) -> Frame {
+  @session.render((edit provider) => with ui.View = edit provider { view.show(edit @state) })
+}
+
+// Types the keys, and returns the text on the screen.
+pub fn Driver.press(edit self, keys: Str) -> Text {
+  @session.send_keys(keys, uses_alt: false)
+  @frame().text()
+}
+
+pub fn Driver.highlighted(edit self) -> Text { ui.highlighted_text(@frame()).trim() }
+
+// Returns the first line that starts with this text, with single spaces between its words.
+pub fn line_of(screen: Str, start: Str) -> Text {
+  lines = screen.lines().map(line => line.words().list().join(" "))
+  lines.first_where(line => line.starts_with(start)) else "no such line in\n{screen}"
+}

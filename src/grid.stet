@@ -1,0 +1,162 @@
+// Draws the jobs against the stations. The names and the results stay put while the rest scrolls.
+import unicode
+import extra/tui { Frame, Run, Style }
+import ./app { App }
+import ./dose { Verdict }
+import ./sheet { Job, Sheet }
+import ./summary
+
+// A title, a level and a rule come above the first job.
+const heading_rows = 3
+
+const bold = Style { bold: true }
+const dim = Style { dim: true }
+
+// `cells` has the two headings, and then a cell for each job that's in view.
+data Column { cells: List<Run>, width: Int, is_number: Bool }
+
+pub table verdict_style(verdict: Verdict) -> Style {
+  :within     => Style { color: :green }
+  :over       => Style { color: :red, bold: true }
+  :unmeasured => Style { color: :yellow }
+  :unbalanced => Style { color: :magenta }
+}
+
+pub fn draw(edit frame: Frame, state: App, shown: Sheet) {
+  cursor = state.cursor
+  (first_job, end_job) =
+    window(shown.jobs.map(_ => 1), cursor.job() else 0, frame.rows - heading_rows)
+  jobs = shown.jobs[first_job..end_job]
+
+  name_width = max(14, frame.columns / 6)
+  leading = job_columns(jobs, name_width)
+  results = result_columns(shown, jobs, name_width)
+  stations = List.filled_by(shown.stations.size, station => {
+    station_column(shown, jobs, station, max(9, frame.columns / 12))
+  })
+
+  room = frame.columns - total_width(leading) - total_width(results) - 2
+  (first, end) = window(stations.map(column => column.width + 1), cursor.station() else 0, room)
+
+  var columns = leading + stations[first..end]
+  if cursor.cell() is not none {
+    column = if cursor.station() is some(station) {
+      leading.size + station - first
+    } else {
+      cursor.column
+    }
+
+    row = if cursor.job() is none { cursor.row } else { cursor.row - first_job }
+    columns[column].cells[row].style.reverse = true
+  }
+
+  // Only the last column, a name, may be cut off. Part of a number would mislead.
+  needed = total_width(columns) + 2 + total_width(results[..results.size - 1])
+  if needed > frame.columns or frame.rows <= heading_rows {
+    return frame.put(1, 0, "The window is too small.", bold)
+  }
+
+  frame.put(0, 2, "─".repeat(frame.columns), dim)
+  divider = put_columns(edit frame, 0, columns) + 1
+  for row in 0..heading_rows + jobs.size {
+    frame.put(divider, row, if row == 2 { "┼" } else { "│" }, dim)
+  }
+
+  _ = put_columns(edit frame, divider + 1, results)
+
+  job_range = range_note("jobs", first_job, end_job, shown.jobs.size)
+  frame.put(1, 2, job_range + range_note("stations", first, end, stations.size), bold)
+}
+
+// Returns the range of items around `at` that fits in `room`. It always includes `at`.
+fn window(sizes: [Int], at: Size, room: Int) -> (Size, Size) {
+  if sizes.is_empty() { return (0, 0) }
+
+  var first = at, end = at + 1, left = room - sizes[at]
+  loop {
+    fits_after = end < sizes.size and sizes[end] <= left
+    fits_before = first > 0 and sizes[first - 1] <= left
+    if fits_before and (not fits_after or at - first < end - at) {
+      first -= 1
+      left -= sizes[first]
+    } else if fits_after {
+      left -= sizes[end]
+      end += 1
+    } else {
+      return (first, end)
+    }
+  }
+}
+
+fn range_note(noun: Str, first: Size, end: Size, count: Size) -> Text {
+  if end - first == count { "" } else { " {noun} {first + 1}–{end} of {count} " }
+}
+
+fn Column.new(title: Str, subtitle: Run, cells: List<Run>, is_number: Bool) -> Column {
+  all = [Run { text: title, style: bold }, subtitle] + cells
+  Column {
+    cells: all,
+    width: all.map(cell => tui.display_width(cell.text)).max() else 0,
+    is_number,
+  }
+}
+
+const no_subtitle = Run { text: "" }
+
+fn job_columns(jobs: [Job], name_width: Size) -> List<Column> {
+  names = jobs.map(job => Run { text: tui.truncate(job.name, name_width) })
+  shifts = jobs.map(job => Run { text: "{job.shift}" })
+  [
+    Column("Job", no_subtitle, names, is_number: false),
+    Column("Shift", Run { text: "dB(A)", style: dim }, shifts, is_number: true),
+  ]
+}
+
+fn station_column(shown: Sheet, jobs: [Job], station: Size, name_width: Size) -> Column {
+  level = match shown.stations[station].level {
+    some(measured) => Run { text: "{measured}".pad_start(5) }
+    none => Run { text: "?".pad_start(5), style: verdict_style(:unmeasured) }
+  }
+
+  cells = jobs.map(job => {
+    minutes = job.minutes[station]
+    if minutes == 0 { Run { text: "·", style: dim } } else { Run { text: "{minutes}" } }
+  })
+
+  Column(tui.truncate(shown.stations[station].name, name_width), level, cells, is_number: true)
+}
+
+fn result_columns(shown: Sheet, jobs: [Job], name_width: Size) -> List<Column> {
+  results = jobs.map(job => summary.of(shown, job))
+  doses = results.map(result => Run { text: result.dose, style: verdict_style(result.verdict) })
+  statuses =
+    results.map(result => Run { text: result.status, style: verdict_style(result.verdict) })
+  largest = results.map(result => Run { text: tui.truncate(result.largest, name_width) })
+  [
+    Column("Dose", no_subtitle, doses, is_number: true),
+    Column("Limit", no_subtitle, statuses, is_number: false),
+    Column("Largest", no_subtitle, largest, is_number: false),
+  ]
+}
+
+fn total_width(columns: [Column]) -> Int { columns.sum(column => column.width + 1) }
+
+// Draws each column after a space, and returns where the last one ends.
+fn put_columns(edit frame: Frame, start: Int, columns: [Column]) -> Int {
+  var x = start
+  for column in columns {
+    for at, cell in column.cells {
+      text = if column.is_number {
+        unicode.pad_start(cell.text, column.width)
+      } else {
+        unicode.pad_end(cell.text, column.width)
+      }
+
+      frame.put(x + 1, if at < 2 { at } else { at + 1 }, text, cell.style)
+    }
+
+    x += column.width + 1
+  }
+
+  x
+}
