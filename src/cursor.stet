@@ -18,6 +18,8 @@ pub fn Cursor.at(job: Size, station: Size) -> Cursor {
   Cursor { row: headings + job, column: headings + station }
 }
 
+pub fn Cursor.at_level(station: Size) -> Cursor { Cursor { row: 1, column: headings + station } }
+
 pub fn Cursor.job(self) -> Size? { Size.of(@row - headings) }
 
 pub fn Cursor.station(self) -> Size? { Size.of(@column - headings) }

@@ -1,18 +1,31 @@
 // What the screen shows, and what each key does.
 import extra/term_ui as ui
-import extra/tui { Style }
+import extra/tui { Run, Style }
 import ./app { App }
+import ./entry { Question }
 import ./grid
 
 const page_rows = 10
 
+// Long names mustn't push the answer off the screen.
+const max_question_width = 56
+
 // This runs again after every key or timer, so the state only changes inside a handler.
 pub fn show(edit state: App) {
+  ui.intercept_keys(_ => {
+    state.notice = none
+    false
+  })
+
   title_bar(state)
   ui.canvas((edit frame) => grid.draw(edit frame, state, state.study.sheet))
-  movement_keys(edit state)
-  if ui.is_pressed(:char('q'), help: "quit") { ui.quit() }
-  ui.key_help()
+  ui.column(padding: (1, 0), () => {
+    notice_line(state)
+    match state.mode {
+      :browsing => browse(edit state)
+      :asking(question) => ask(edit state, question)
+    }
+  })
 }
 
 fn title_bar(state: App) {
@@ -22,6 +35,63 @@ fn title_bar(state: App) {
     ui.spacer()
     ui.label("8 h at {criteria.limit} dB(A), halved per {criteria.exchange_rate} dB")
   })
+}
+
+// With nothing to report, it says which cell this is, since the grid shortens long names.
+fn notice_line(state: App) {
+  match state.notice {
+    some(:news(message)) => ui.text(message, style: Style { color: :green })
+    some(:warning(message)) => ui.text(message, style: Style { color: :red, bold: true })
+    none => ui.label(if state.mode is :browsing { cell_hint(state) } else { "" })
+  }
+}
+
+fn cell_hint(state: App) -> Text {
+  cell = state.cursor.cell() else return "Press s to add a station, and j to add a job."
+  value = entry.cell_text(state.study, cell)
+  "{Question.cell(cell).wording(state.study)}: {if value.is_empty() { "unmeasured" } else { value }}"
+}
+
+fn browse(edit state: App) {
+  movement_keys(edit state)
+  if ui.is_pressed(:enter) { state.edit_cell(none) }
+  for digit in "0123456789".chars {
+    if ui.is_pressed(:char(digit)) { state.edit_cell(digit) }
+  }
+
+  if ui.is_pressed(:delete) or ui.is_pressed(:backspace) { state.erase() }
+  if ui.is_pressed(:char('=')) { state.fill_shift() }
+  if ui.is_pressed(:char('s')) { state.ask(:new_station) }
+  if ui.is_pressed(:char('j')) { state.ask(:new_job) }
+  if ui.is_pressed(:char('l')) { state.ask(:limit) }
+  if ui.is_pressed(:char('h')) { state.ask(:exchange_rate) }
+  if ui.is_pressed(:char('u')) { state.undo() }
+  if ui.is_pressed(:char('q')) { ui.quit() }
+
+  key_line([("Enter", "edit"), ("s", "station"), ("j", "job"), ("l", "limit"), ("h", "halving")])
+  key_line([("u", "undo"), ("q", "quit")])
+}
+
+fn ask(edit state: App, question: Question) {
+  ui.row(gap: 1, () => {
+    wording = "{question.wording(state.study)}:"
+    ui.label(wording, style: Style { bold: true }, width: :at_most(max_question_width))
+    placeholder = question.default_answer(state.study)
+    if ui.text_input("answer", edit state.typed, placeholder) { state.submit() }
+  })
+
+  if ui.is_pressed(:escape) { state.cancel() }
+  key_line([("Enter", "accept"), ("Esc", "cancel")])
+}
+
+fn key_line(keys: [(Str, Str)]) {
+  var runs = List<Run>()
+  for (key, action) in keys {
+    runs.push(Run { text: key, style: Style { color: :cyan, bold: true } })
+    runs.push(Run { text: " {action}  " })
+  }
+
+  ui.styled_text(runs, wraps: false)
 }
 
 fn movement_keys(edit state: App) {

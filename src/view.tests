@@ -1,4 +1,4 @@
-import ./driver { Driver, down, end, home, left, line_of, right, up }
+import ./driver { Driver, delete, down, end, escape, home, left, line_of, right, up }
 import ./samples { factory, sheet_of }
 import ./sheet { Sheet }
 import ./study { Study }
@@ -46,4 +46,49 @@ test "a dose is shown whole or not at all, in a window of any size" {
   var user = Driver(Study(factory()), (each(0..70), each(0, 3, 24)))
   row = user.press("").lines().first_where(line => line.contains("│ 2"))
   expect row is none or (row else "").contains("214.1% OVER")
+}
+
+test "a sheet is typed in from nothing" {
+  var user = Driver(Study(Sheet.new()))
+  expect user.press("").contains("Press s to add a station")
+
+  screen = user.press("sPress\r94\rsOffice\r\rjOperator\r30\r")
+  expect line_of(screen, "Operator") == "Operator 480 30 · │ 450 min short"
+  expect line_of(user.press("="), "Operator") == "Operator 480 30 450 │ ≥50.0% unmeasured Press"
+  expect line_of(user.press(up + "70\r"), "Operator").ends_with("│ 53.0% within Press")
+}
+
+test "the limit and the halving apply to every row" {
+  var user = Driver(Study(factory()))
+  screen = user.press("l89\rh5\r")
+  expect screen.contains("8 h at 89.0 dB(A), halved per 5.0 dB")
+  expect line_of(screen, "Packer").ends_with("25.0% within Packing")
+  expect line_of(screen, "Operator").ends_with("73.4% within Press")
+}
+
+test "a refused answer can be corrected or abandoned" {
+  var user = Driver(Study(factory()))
+  screen = user.press("2000\r")
+  expect screen.contains("from 0 to 1440") and screen.contains("minutes at Press: 2000")
+  expect line_of(user.press("\x7f\r"), "Operator").ends_with("110 min extra")
+
+  _ = user.press("5" + escape)
+  expect user.state.study.sheet.jobs[0].minutes == [200, 120, 270, 0]
+}
+
+test "= refuses to go below nothing" {
+  var user = Driver(Study(factory()))
+  expect user.press("500\r=").contains("already take more than the shift")
+}
+
+test "Delete empties a number or removes what's named, and u brings it all back" {
+  var user = Driver(Study(factory()))
+  expect line_of(user.press(delete), "Operator").ends_with("90 min short")
+  expect line_of(user.press(up + delete), "dB(A)") == "dB(A) ? 88.0 79.0 ? │"
+  expect user.press(up + delete).contains("Removed Press.")
+  expect user.press(down + down + home + delete).contains("Removed Operator.")
+  expect user.highlighted() == "Packer"
+
+  _ = user.press("uuuu")
+  expect user.state.study == Study(factory()) and user.press("u").contains("nothing to undo")
 }
