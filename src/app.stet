@@ -16,6 +16,8 @@ pub type App {
   // The answer so far, while a question is being asked.
   pub typed: Text = "",
   pub notice: Notice? = none,
+  // Why the latest edits aren't in the file, until they are.
+  pub save_problem: Text? = none,
   past: List<Frozen<Study>> = [],
 }
 

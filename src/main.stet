@@ -8,42 +8,66 @@ import system
 import terminal
 import extra/term_ui as ui
 import ./app { App }
-import ./sheet_file
+import ./sheet_file { Problem, SheetFile }
 import ./view
 
-// Adds up each job's daily noise dose, on the sheet in FILE.
+// Adds up each job's daily noise dose, on the sheet in FILE. Edits are saved there as they're made.
 data Options { file: cli.File }
 
 Options is cli.Cli { file as "FILE" }
 
 // How long the program has to finish after a signal such as SIGTERM.
 const time_to_stop = 5s
+const save_delay = 250ms
+
+type State { app: App, file: SheetFile }
+
+// After a failure, the user can go on working while the save is tried again.
+fn autosave(path: Path, edit state: State) {
+  if not state.file.is_current(state.app.study) and ui.every("save", save_delay) {
+    state.app.save_problem = none
+    state.file.save(path, state.app.study) catch problem {
+      state.app.save_problem = problem.message
+    }
+  }
+}
 
 // Takes over the terminal, runs the view until it ends, and then puts the terminal back.
-fn run_on_screen(edit app: App) -> ui.Ending {
+fn run_on_screen(path: Path, edit state: State) -> ui.Ending {
+  // The mouse does nothing here, so it's left to the terminal for selecting text.
+  options = ui.Options { uses_mouse: false, uses_alt: false }
   (ending, received) = terminal.full_screen(time_to_stop, screen => with ScreenIo = screen.io() {
-    ui.run(edit app, (edit draft, edit provider) => with ui.View = edit provider {
-      view.show(edit draft)
+    ui.run(edit state, options, (edit draft, edit provider) => with ui.View = edit provider {
+      view.show(edit draft.app)
+      autosave(path, edit draft)
     })
-  })
+  }) catch e {
+    fail Problem { message: "can't use the terminal: {e}" }
+  }
 
   // If a signal stopped the program, it exits by that signal once main has returned.
   if received is some(signal) { Signals.exit_with_signal(signal) }
   ending
 }
 
+fn run(path: Path) -> ui.Ending {
+  file = sheet_file.load(path)
+  var state = State { app: App.new(file.saved), file }
+  ending = run_on_screen(path, edit state)
+  state.file.save(path, state.app.study) catch problem {
+    Console.print(state.app.study.to_json())
+    fail Problem { message: "can't save the sheet, so it's printed above: {problem.message}" }
+  }
+
+  ending
+}
+
 fn main() -> u8 {
   options = cli.read<Options>("noisedose") catch e { return cli.report(e) }
-  study = sheet_file.load(options.file.path()) catch problem {
+  ending = run(options.file.path()) catch problem {
     return io.report(1, "noisedose: {system.unquoted_line(problem.message)}")
   }
 
-  var app = App.new(study)
-  ending = run_on_screen(edit app) catch e {
-    return io.report(1, "noisedose: can't use the terminal: {e}")
-  }
-
-  // Save the user's work however it ended, but act on what they chose only after a quit.
   match ending {
     :quit => 0
     :interrupted => 130  // as a shell reports Ctrl-C

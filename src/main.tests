@@ -1,8 +1,10 @@
 // These tests run the real main on a fake terminal. Time is simulated, so waiting takes no time.
 import sockets { FakeSignals }
 import system { FakeDisk, FakeEnv, FakeLog, FakeStdin, FakeStdout }
+import tasks
 import unix { FakeTerminal }
 import ./samples { improved_factory }
+import ./study { Study }
 
 with Env = FakeEnv { vars: Map(), arguments: ["factory.json"] },
   Fs, Disk, FileInfo, FileControl = FakeDisk.new(),
@@ -44,4 +46,38 @@ test "a file that isn't a sheet is left alone" {
   Stdin.after(1s, "q")
   expect main() == 1 and Fs.files["factory.json"] == "shopping list"
   expect Log.lines.any(line => line.contains("that isn't a valid sheet"))
+}
+
+fn saved_stations() -> List<Text> {
+  Study.from_json(Fs.files["factory.json"]).sheet.stations.map(station => station.name)
+}
+
+test "the last edit is saved however the program ends, and is there the next time" {
+  run_as_written()
+  Stdin.after(1s, "sPress\r94\r")
+  match each("q", "\x03", "signal") {
+    "signal" => Signals.after(1010ms, :hup)
+    key => Stdin.after(1010ms, key)
+  }
+
+  _ = main()
+  expect saved_stations() == ["Press"]
+
+  Stdin.after(1s, "sSaw\r88\rq")
+  expect main() == 0 and saved_stations() == ["Press", "Saw"]
+}
+
+test "looking at a sheet doesn't write to it" {
+  run_as_written()
+  Stdin.after(1s, "q")
+  expect main() == 0 and Fs.files.is_empty()
+}
+
+test "a sheet that can't be saved is printed at the end" {
+  run_as_written()
+  Fs.free_bytes = 0
+  Stdin.after(1s, "sPress\r94\r")
+  Stdin.after(2s, "q")
+  expect main() == 1
+  expect Stdout.out.contains("NOT SAVED") and Stdout.out.contains(`"level": 94.0`)
 }

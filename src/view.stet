@@ -6,6 +6,7 @@ import ./entry { Question }
 import ./grid
 
 const page_rows = 10
+const alarm = Style { color: :red, bold: true }
 
 // Long names mustn't push the answer off the screen.
 const max_question_width = 56
@@ -20,6 +21,10 @@ pub fn show(edit state: App) {
   title_bar(state)
   ui.canvas((edit frame) => grid.draw(edit frame, state, state.study.sheet))
   ui.column(padding: (1, 0), () => {
+    if state.save_problem is some(problem) {
+      ui.text("NOT SAVED: {problem}. If you quit, the sheet is printed instead.", style: alarm)
+    }
+
     notice_line(state)
     match state.mode {
       :browsing => browse(edit state)
@@ -41,7 +46,7 @@ fn title_bar(state: App) {
 fn notice_line(state: App) {
   match state.notice {
     some(:news(message)) => ui.text(message, style: Style { color: :green })
-    some(:warning(message)) => ui.text(message, style: Style { color: :red, bold: true })
+    some(:warning(message)) => ui.text(message, style: alarm)
     none => ui.label(if state.mode is :browsing { cell_hint(state) } else { "" })
   }
 }
