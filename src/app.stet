@@ -1,10 +1,15 @@
 // The state of the interface, and what the user can do to it. It knows nothing about the screen.
+import ./change { Misfit, Swap, SwapMinutes }
 import ./cursor { Cursor }
 import ./entry { Question }
-import ./sheet { Minutes }
+import ./sheet { Minutes, Sheet }
 import ./study { Study }
 
-pub type Mode = browsing | asking(Question)
+pub type Mode =
+  | browsing
+  | asking(Question)
+  // The first task of a swap has been chosen.
+  | swapping(job: Size, station: Size)
 
 // A line that's shown until the user does something else.
 pub type Notice = news(Text) | warning(Text)
@@ -18,11 +23,25 @@ pub type App {
   pub notice: Notice? = none,
   // Why the latest edits aren't in the file, until they are.
   pub save_problem: Text? = none,
+  wants_changes_shown: Bool = false,
   past: List<Frozen<Study>> = [],
 }
 
 pub fn App.new(take study: Study) -> App {
   App { cursor: Cursor {}.moved(study.sheet, 0, 0), study }
+}
+
+pub fn App.is_showing_changes(self) -> Bool {
+  @wants_changes_shown and not @study.changes.is_empty()
+}
+
+pub fn App.shown_sheet(self) -> Sheet {
+  if @is_showing_changes() { @study.outcome().sheet } else { @study.sheet }
+}
+
+pub fn App.switch_sheet(edit self) {
+  if @study.changes.is_empty() { return @warn("No changes are being tried yet.") }
+  @wants_changes_shown = not @wants_changes_shown
 }
 
 pub fn App.move(edit self, down: Int, right: Int) {
@@ -36,6 +55,12 @@ fn App.replace_study(edit self, take edited: Study) {
   if edited == @study { return }
   @past.push(Frozen.of(replace(edit @study, edited)))
   @move(0, 0)
+}
+
+// The numbers on the changed sheet aren't the measurements, so an edit there would go astray.
+fn App.refuses_edit(edit self) -> Bool {
+  if @is_showing_changes() { @warn("Press Tab to edit the sheet as it was measured.") }
+  @is_showing_changes()
 }
 
 pub fn App.undo(edit self) {
@@ -53,8 +78,12 @@ pub fn App.cancel(edit self) { @mode = :browsing }
 
 // Starts from `first_key` if there is one, and otherwise from what the cell holds.
 pub fn App.edit_cell(edit self, first_key: Char?) {
+  if @refuses_edit() { return }
   cell = @cursor.cell() else return @warn("Add a station or a job first.")
-  @ask(:cell(cell), if first_key is some(key) { "{key}" } else { entry.cell_text(@study, cell) })
+  @ask(
+    :cell(cell),
+    if first_key is some(key) { "{key}" } else { entry.cell_text(@study.sheet, cell) },
+  )
 }
 
 // A refused answer stays on the screen, to be corrected.
@@ -67,17 +96,23 @@ pub fn App.submit(edit self) {
 
   match question {
     :cell(:minutes(_, _) | :shift(_) | :level(_)) => @move(0, 1)
-    :new_job => @cursor = Cursor.at(@study.sheet.jobs.size - 1, 0).moved(@study.sheet, 0, 0)
+    :new_job => {
+      @wants_changes_shown = false
+      @cursor = Cursor.at(@study.sheet.jobs.size - 1, 0).moved(@study.sheet, 0, 0)
+    }
     :new_station => {
+      @wants_changes_shown = false
       @cursor = Cursor.at_level(@study.sheet.stations.size - 1)
       @edit_cell(none)
     }
+    :quiet(_) | :swap(_) => @wants_changes_shown = true
     :cell(_) | :limit | :exchange_rate => {}
   }
 }
 
 // Sets this cell to whatever makes the job's minutes add up to its shift.
 pub fn App.fill_shift(edit self) {
+  if @refuses_edit() { return }
   some(:minutes(job, station)) = @cursor.cell() else return @warn("Move to a job's minutes first.")
   row = @study.sheet.jobs[job]
   minutes = Minutes.of(row.minutes[station] + row.minutes_left())
@@ -90,6 +125,7 @@ pub fn App.fill_shift(edit self) {
 
 // Empties a number, or removes the job or the station whose name this is.
 pub fn App.erase(edit self) {
+  if @refuses_edit() { return }
   cell = @cursor.cell() else return
   var edited = @study
   match cell {
@@ -114,3 +150,41 @@ fn removal_notice(name: Str, before: Study, after: Study) -> Notice {
   changes = if dropped == 0 { "" } else { " and {dropped.with_noun("change", "changes")}" }
   :news("Removed {name}{changes}. Press u to undo.")
 }
+
+pub fn App.start_quieting(edit self) {
+  station = @cursor.station() else return @warn("Move to a station's column first.")
+  if @study.sheet.stations[station].level is none { return @refuse(:unmeasured(station)) }
+  @wants_changes_shown = true
+  @ask(:quiet(station))
+}
+
+// A new change comes after the others, so its tasks are chosen on the changed sheet.
+pub fn App.start_swap(edit self) {
+  some(:minutes(job, station)) = @cursor.cell() else return @warn("Move to a job's minutes first.")
+  @wants_changes_shown = true
+  if @minutes_to_give(job, station) is not none { @mode = :swapping(job, station) }
+}
+
+pub fn App.finish_swap(edit self) {
+  :swapping(job, station) = @mode else return
+  some(:minutes(other_job, other_station)) = @cursor.cell() else return @warn(wrong_partner)
+  if other_job == job or other_station == station { return @warn(wrong_partner) }
+
+  given = @minutes_to_give(job, station) else return
+  taken = @minutes_to_give(other_job, other_station) else return
+  @ask(:swap(Swap { job, station, other_job, other_station, minutes: min(given, taken) }))
+}
+
+const wrong_partner = "Choose another job's minutes at another station."
+
+// Warns and returns none if the job has nothing to give there.
+fn App.minutes_to_give(edit self, job: Size, station: Size) -> SwapMinutes? {
+  minutes = change.minutes_to_give(@shown_sheet(), job, station) catch misfit {
+    @refuse(misfit)
+    return none
+  }
+
+  minutes
+}
+
+fn App.refuse(edit self, misfit: Misfit) { @warn("{misfit.describe(@study.sheet)}.") }

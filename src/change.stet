@@ -84,8 +84,13 @@ fn Swap.apply(self, edit grid: Sheet) {
 }
 
 fn check_can_give(grid: Sheet, job: Size, station: Size, minutes: Minutes) {
+  if minutes_to_give(grid, job, station) < minutes { fail Misfit.too_few_minutes(job, station) }
+}
+
+// Returns the most that a job could hand over at a station, or fails if that's nothing.
+pub fn minutes_to_give(grid: Sheet, job: Size, station: Size) -> SwapMinutes {
   if grid.jobs[job].minutes_left() != 0 { fail Misfit.unbalanced(job) }
-  if grid.jobs[job].minutes[station] < minutes { fail Misfit.too_few_minutes(job, station) }
+  SwapMinutes.of(grid.jobs[job].minutes[station]) else fail Misfit.too_few_minutes(job, station)
 }
 
 // Returns the same change for a sheet that has lost a station, or none if it named that station.

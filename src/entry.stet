@@ -1,13 +1,21 @@
 // The questions that the user is asked, and what her answers do to the study.
 import unicode
+import ./change { Cut, Misfit, Quieting, Swap, SwapMinutes }
 import ./cursor { Cell }
-import ./sheet { Minutes, Name, Shift }
+import ./sheet { Minutes, Name, NameTaken, Sheet, Shift }
 import ./sound { Decibels, ExchangeRate, Level, Limit }
 import ./study { Study }
 
 const usual_shift = 8 * 60
 
-pub type Question = cell(Cell) | new_job | new_station | limit | exchange_rate
+pub type Question =
+  | cell(Cell)
+  | new_job
+  | new_station
+  | limit
+  | exchange_rate
+  | quiet(station: Size)
+  | swap(longest: Swap)
 
 pub data Refusal { message: Text }
 
@@ -23,6 +31,8 @@ pub fn Question.wording(self, study: Study) -> Text {
     :new_station => "New station's name"
     :limit => "Daily limit, in dB(A) for 8 hours"
     :exchange_rate => "Increase in dB that halves the allowed time"
+    :quiet(station) => "Decibels to quiet {stations[station].name} by"
+    :swap(longest) => "Minutes to swap, up to {longest.minutes}"
   }
 }
 
@@ -33,6 +43,8 @@ pub fn Question.default_answer(self, study: Study) -> Text {
     :cell(:minutes(_, _)) => "0"
     :limit => "{study.sheet.criteria.limit}"
     :exchange_rate => "{study.sheet.criteria.exchange_rate}"
+    :quiet(_) => "{study.cut}"
+    :swap(longest) => "{longest.minutes}"
     :cell(_) | :new_job | :new_station => ""
   }
 }
@@ -40,34 +52,43 @@ pub fn Question.default_answer(self, study: Study) -> Text {
 const unmeasured = "unmeasured"
 
 // Returns what the cell holds, as it would be typed.
-pub fn cell_text(study: Study, cell: Cell) -> Text {
+pub fn cell_text(grid: Sheet, cell: Cell) -> Text {
   match cell {
-    :station_name(station) => study.sheet.stations[station].name
-    :level(station) => study.sheet.stations[station].level.map(level => "{level}") else ""
-    :job_name(job) => study.sheet.jobs[job].name
-    :shift(job) => "{study.sheet.jobs[job].shift}"
-    :minutes(job, station) => "{study.sheet.jobs[job].minutes[station]}"
+    :station_name(station) => grid.stations[station].name
+    :level(station) => grid.stations[station].level.map(level => "{level}") else ""
+    :job_name(job) => grid.jobs[job].name
+    :shift(job) => "{grid.jobs[job].shift}"
+    :minutes(job, station) => "{grid.jobs[job].minutes[station]}"
   }
 }
 
 pub fn Question.answer(self, edit study: Study, typed: Str) {
   trimmed = unicode.trim(typed)
   text: Text = if trimmed.is_empty() { @default_answer(study) } else { trimmed }
-  edit grid = study.sheet
   match self {
-    :cell(:station_name(station)) => grid.rename_station(station, read_name(text))
-    :cell(:level(station)) => grid.set_level(station, read_level(text))
-    :cell(:job_name(job)) => grid.rename_job(job, read_name(text))
-    :cell(:shift(job)) => grid.set_shift(job, read_shift(text))
-    :cell(:minutes(job, station)) => grid.set_minutes(job, station, read_minutes(text))
-    :new_job => grid.add_job(read_name(text), usual_shift)
-    :new_station => grid.add_station(read_name(text), none)
-    :limit => grid.criteria.limit = Limit.of(read_decibels(text))
-      else fail Refusal { message: "The limit has to be from 50 to 120 dB(A)." }
-    :exchange_rate => grid.criteria.exchange_rate = ExchangeRate.of(read_decibels(text))
-      else fail Refusal { message: "The increase has to be from 2 to 10 dB." }
-  } catch sheet.NameTaken(taken) {
-    fail Refusal { message: "{taken}" }
+    :cell(cell) => set_cell(edit study.sheet, cell, text)
+    :new_job => study.sheet.add_job(read_name(text), usual_shift)
+    :new_station => study.sheet.add_station(read_name(text), none)
+    :limit => study.sheet.criteria.limit = read_limit(text)
+    :exchange_rate => study.sheet.criteria.exchange_rate = read_exchange_rate(text)
+    :quiet(station) => study.try_change(:quiet(Quieting { station, cut: read_cut(text) }))
+    :swap(longest) => study.try_change(:swap(Swap { ..longest, minutes: read_swap_minutes(text) }))
+  } catch e {
+    fail match e {
+      Refusal(refusal) => refusal
+      NameTaken(taken) => Refusal { message: "{taken}" }
+      Misfit(misfit) => Refusal { message: "{misfit.describe(study.sheet)}." }
+    }
+  }
+}
+
+fn set_cell(edit grid: Sheet, cell: Cell, text: Str) {
+  match cell {
+    :station_name(station) => grid.rename_station(station, read_name(text))
+    :level(station) => grid.set_level(station, read_level(text))
+    :job_name(job) => grid.rename_job(job, read_name(text))
+    :shift(job) => grid.set_shift(job, read_shift(text))
+    :minutes(job, station) => grid.set_minutes(job, station, read_minutes(text))
   }
 }
 
@@ -93,4 +114,23 @@ fn read_minutes(text: Str) -> Minutes {
 fn read_shift(text: Str) -> Shift {
   if text.to_int() is some(number) and Shift.of(number) is some(shift) { return shift }
   fail Refusal { message: "A shift is a whole number of minutes, from 1 to 1440." }
+}
+
+fn read_limit(text: Str) -> Limit {
+  Limit.of(read_decibels(text))
+    else fail Refusal { message: "The limit has to be from 50 to 120 dB(A)." }
+}
+
+fn read_exchange_rate(text: Str) -> ExchangeRate {
+  ExchangeRate.of(read_decibels(text))
+    else fail Refusal { message: "The increase has to be from 2 to 10 dB." }
+}
+
+fn read_cut(text: Str) -> Cut {
+  Cut.of(read_decibels(text)) else fail Refusal { message: "A cut has to be from 0.1 to 160 dB." }
+}
+
+fn read_swap_minutes(text: Str) -> SwapMinutes {
+  if text.to_int() is some(number) and SwapMinutes.of(number) is some(minutes) { return minutes }
+  fail Refusal { message: "A swap is a whole number of minutes, from 1 to 1440." }
 }

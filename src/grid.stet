@@ -4,13 +4,14 @@ import extra/tui { Frame, Run, Style }
 import ./app { App }
 import ./dose { Verdict }
 import ./sheet { Job, Sheet }
-import ./summary
+import ./summary { Summary }
 
 // A title, a level and a rule come above the first job.
 const heading_rows = 3
 
 const bold = Style { bold: true }
 const dim = Style { dim: true }
+const changed = Style { color: :cyan, bold: true, underline: true }
 
 // `cells` has the two headings, and then a cell for each job that's in view.
 data Column { cells: List<Run>, width: Int, is_number: Bool }
@@ -26,13 +27,13 @@ pub fn draw(edit frame: Frame, state: App, shown: Sheet) {
   cursor = state.cursor
   (first_job, end_job) =
     window(shown.jobs.map(_ => 1), cursor.job() else 0, frame.rows - heading_rows)
-  jobs = shown.jobs[first_job..end_job]
+  jobs = List.filled_by(end_job - first_job, row => Size(first_job + row))
 
   name_width = max(14, frame.columns / 6)
-  leading = job_columns(jobs, name_width)
-  results = result_columns(shown, jobs, name_width)
+  leading = job_columns(shown.jobs[first_job..end_job], name_width)
+  results = result_columns(state, shown, jobs, name_width)
   stations = List.filled_by(shown.stations.size, station => {
-    station_column(shown, jobs, station, max(9, frame.columns / 12))
+    station_column(state, shown, jobs, station, max(9, frame.columns / 12))
   })
 
   room = frame.columns - total_width(leading) - total_width(results) - 2
@@ -112,31 +113,59 @@ fn job_columns(jobs: [Job], name_width: Size) -> List<Column> {
   ]
 }
 
-fn station_column(shown: Sheet, jobs: [Job], station: Size, name_width: Size) -> Column {
+fn station_column(
+  state: App,
+  shown: Sheet,
+  jobs: [Size],
+  station: Size,
+  name_width: Size,
+) -> Column {
+  measured = state.study.sheet
   level = match shown.stations[station].level {
-    some(measured) => Run { text: "{measured}".pad_start(5) }
+    some(decibels) => Run {
+      text: "{decibels}".pad_start(5),
+      style: if decibels == measured.stations[station].level { Style {} } else { changed },
+    }
     none => Run { text: "?".pad_start(5), style: verdict_style(:unmeasured) }
   }
 
   cells = jobs.map(job => {
-    minutes = job.minutes[station]
+    minutes = shown.jobs[job].minutes[station]
+    is_changed = minutes != measured.jobs[job].minutes[station]
+    if is_changed or state.mode == :swapping(job, station) {
+      return Run { text: "{minutes}", style: changed }
+    }
+
     if minutes == 0 { Run { text: "·", style: dim } } else { Run { text: "{minutes}" } }
   })
 
   Column(tui.truncate(shown.stations[station].name, name_width), level, cells, is_number: true)
 }
 
-fn result_columns(shown: Sheet, jobs: [Job], name_width: Size) -> List<Column> {
-  results = jobs.map(job => summary.of(shown, job))
-  doses = results.map(result => Run { text: result.dose, style: verdict_style(result.verdict) })
+fn result_columns(state: App, shown: Sheet, jobs: [Size], name_width: Size) -> List<Column> {
+  results = summaries(shown, jobs)
+  doses: List<Column> = if state.is_showing_changes() {
+    [dose_column("Before", summaries(state.study.sheet, jobs)), dose_column("After", results)]
+  } else {
+    [dose_column("Dose", results)]
+  }
+
   statuses =
     results.map(result => Run { text: result.status, style: verdict_style(result.verdict) })
   largest = results.map(result => Run { text: tui.truncate(result.largest, name_width) })
-  [
-    Column("Dose", no_subtitle, doses, is_number: true),
+  doses + [
     Column("Limit", no_subtitle, statuses, is_number: false),
     Column("Largest", no_subtitle, largest, is_number: false),
   ]
+}
+
+fn summaries(grid: Sheet, jobs: [Size]) -> List<Summary> {
+  jobs.map(job => summary.of(grid, grid.jobs[job]))
+}
+
+fn dose_column(title: Str, results: [Summary]) -> Column {
+  cells = results.map(result => Run { text: result.dose, style: verdict_style(result.verdict) })
+  Column(title, no_subtitle, cells, is_number: true)
 }
 
 fn total_width(columns: [Column]) -> Int { columns.sum(column => column.width + 1) }

@@ -4,6 +4,7 @@ import extra/tui { Run, Style }
 import ./app { App }
 import ./entry { Question }
 import ./grid
+import ./sheet { Sheet }
 
 const page_rows = 10
 const alarm = Style { color: :red, bold: true }
@@ -18,42 +19,51 @@ pub fn show(edit state: App) {
     false
   })
 
+  shown = state.shown_sheet()
   title_bar(state)
-  ui.canvas((edit frame) => grid.draw(edit frame, state, state.study.sheet))
+  ui.canvas((edit frame) => grid.draw(edit frame, state, shown))
   ui.column(padding: (1, 0), () => {
     if state.save_problem is some(problem) {
       ui.text("NOT SAVED: {problem}. If you quit, the sheet is printed instead.", style: alarm)
     }
 
-    notice_line(state)
+    notice_line(state, shown)
     match state.mode {
       :browsing => browse(edit state)
       :asking(question) => ask(edit state, question)
+      :swapping(job, station) => choose_swap(edit state, job, station)
     }
   })
 }
 
 fn title_bar(state: App) {
   criteria = state.study.sheet.criteria
-  ui.row(gap: 1, padding: (1, 0), style: Style { background: :blue, color: :white }, () => {
-    ui.label("Noise dose sheet", style: Style { bold: true })
+  changes = state.study.changes.size.with_noun("change", "changes")
+  (which, style) = if state.is_showing_changes() {
+    ("with {changes}", Style { background: :yellow, color: :black })
+  } else {
+    ("as measured", Style { background: :blue, color: :white })
+  }
+
+  ui.row(gap: 1, padding: (1, 0), style: style, () => {
+    ui.label("Noise dose sheet, {which}", style: Style { bold: true })
     ui.spacer()
     ui.label("8 h at {criteria.limit} dB(A), halved per {criteria.exchange_rate} dB")
   })
 }
 
 // With nothing to report, it says which cell this is, since the grid shortens long names.
-fn notice_line(state: App) {
+fn notice_line(state: App, shown: Sheet) {
   match state.notice {
     some(:news(message)) => ui.text(message, style: Style { color: :green })
     some(:warning(message)) => ui.text(message, style: alarm)
-    none => ui.label(if state.mode is :browsing { cell_hint(state) } else { "" })
+    none => ui.label(if state.mode is :browsing { cell_hint(state, shown) } else { "" })
   }
 }
 
-fn cell_hint(state: App) -> Text {
+fn cell_hint(state: App, shown: Sheet) -> Text {
   cell = state.cursor.cell() else return "Press s to add a station, and j to add a job."
-  value = entry.cell_text(state.study, cell)
+  value = entry.cell_text(shown, cell)
   "{Question.cell(cell).wording(state.study)}: {if value.is_empty() { "unmeasured" } else { value }}"
 }
 
@@ -70,11 +80,14 @@ fn browse(edit state: App) {
   if ui.is_pressed(:char('j')) { state.ask(:new_job) }
   if ui.is_pressed(:char('l')) { state.ask(:limit) }
   if ui.is_pressed(:char('h')) { state.ask(:exchange_rate) }
+  if ui.is_pressed(:char('m')) { state.start_quieting() }
+  if ui.is_pressed(:char('w')) { state.start_swap() }
+  if ui.is_pressed(:tab) { state.switch_sheet() }
   if ui.is_pressed(:char('u')) { state.undo() }
   if ui.is_pressed(:char('q')) { ui.quit() }
 
   key_line([("Enter", "edit"), ("s", "station"), ("j", "job"), ("l", "limit"), ("h", "halving")])
-  key_line([("u", "undo"), ("q", "quit")])
+  key_line([("m", "quiet"), ("w", "swap"), ("Tab", "before/after"), ("u", "undo"), ("q", "quit")])
 }
 
 fn ask(edit state: App, question: Question) {
@@ -87,6 +100,15 @@ fn ask(edit state: App, question: Question) {
 
   if ui.is_pressed(:escape) { state.cancel() }
   key_line([("Enter", "accept"), ("Esc", "cancel")])
+}
+
+fn choose_swap(edit state: App, job: Size, station: Size) {
+  task = "{state.study.sheet.jobs[job].name}'s {state.study.sheet.stations[station].name}"
+  ui.label("Move to the task to swap for {task}.", style: Style { bold: true })
+  movement_keys(edit state)
+  if ui.is_pressed(:enter) or ui.is_pressed(:char('w')) { state.finish_swap() }
+  if ui.is_pressed(:escape) { state.cancel() }
+  key_line([("Enter", "choose"), ("Esc", "cancel")])
 }
 
 fn key_line(keys: [(Str, Str)]) {
