@@ -1,4 +1,5 @@
 // The state of the interface, and what the user can do to it. It knows nothing about the screen.
+import ./advice { Suggestion }
 import ./change { Misfit, Swap, SwapMinutes }
 import ./cursor { Cursor }
 import ./entry { Question }
@@ -10,6 +11,7 @@ pub type Mode =
   | asking(Question)
   // The first task of a swap has been chosen.
   | swapping(job: Size, station: Size)
+  | suggesting(job: Size, suggestions: List<Suggestion>)
 
 // A line that's shown until the user does something else.
 pub type Notice = news(Text) | warning(Text)
@@ -20,6 +22,8 @@ pub type App {
   pub readonly mode: Mode = :browsing,
   // The answer so far, while a question is being asked.
   pub typed: Text = "",
+  // The position in a dialog's list.
+  pub selected: Size = 0,
   pub notice: Notice? = none,
   // Why the latest edits aren't in the file, until they are.
   pub save_problem: Text? = none,
@@ -106,7 +110,7 @@ pub fn App.submit(edit self) {
       @edit_cell(none)
     }
     :quiet(_) | :swap(_) => @wants_changes_shown = true
-    :cell(_) | :limit | :exchange_rate => {}
+    :cell(_) | :limit | :exchange_rate | :suggested_cut => {}
   }
 }
 
@@ -188,3 +192,18 @@ fn App.minutes_to_give(edit self, job: Size, station: Size) -> SwapMinutes? {
 }
 
 fn App.refuse(edit self, misfit: Misfit) { @warn("{misfit.describe(@study.sheet)}.") }
+
+pub fn App.list_suggestions(edit self) {
+  job = @cursor.job() else return @warn("Move to a job's row first.")
+  @wants_changes_shown = true
+  suggestions = advice.for_job(@shown_sheet(), job, @study.cut)
+  if suggestions.is_empty() { return @warn("There's no change to suggest for this job.") }
+  (@mode, @selected) = (:suggesting(job, suggestions), 0)
+}
+
+pub fn App.try_suggestion(edit self, chosen: Suggestion) {
+  var edited = @study
+  edited.try_change(chosen.change) catch _ { panic("a suggestion fits the sheet it was made for") }
+  @replace_study(edited)
+  @mode = :browsing
+}

@@ -14,6 +14,7 @@ pub type Question =
   | new_station
   | limit
   | exchange_rate
+  | suggested_cut
   | quiet(station: Size)
   | swap(longest: Swap)
 
@@ -31,6 +32,7 @@ pub fn Question.wording(self, study: Study) -> Text {
     :new_station => "New station's name"
     :limit => "Daily limit, in dB(A) for 8 hours"
     :exchange_rate => "Increase in dB that halves the allowed time"
+    :suggested_cut => "Decibels by which suggestions quiet a station"
     :quiet(station) => "Decibels to quiet {stations[station].name} by"
     :swap(longest) => "Minutes to swap, up to {longest.minutes}"
   }
@@ -43,7 +45,7 @@ pub fn Question.default_answer(self, study: Study) -> Text {
     :cell(:minutes(_, _)) => "0"
     :limit => "{study.sheet.criteria.limit}"
     :exchange_rate => "{study.sheet.criteria.exchange_rate}"
-    :quiet(_) => "{study.cut}"
+    :suggested_cut | :quiet(_) => "{study.cut}"
     :swap(longest) => "{longest.minutes}"
     :cell(_) | :new_job | :new_station => ""
   }
@@ -71,6 +73,7 @@ pub fn Question.answer(self, edit study: Study, typed: Str) {
     :new_station => study.sheet.add_station(read_name(text), none)
     :limit => study.sheet.criteria.limit = read_limit(text)
     :exchange_rate => study.sheet.criteria.exchange_rate = read_exchange_rate(text)
+    :suggested_cut => study.cut = read_cut(text)
     :quiet(station) => study.try_change(:quiet(Quieting { station, cut: read_cut(text) }))
     :swap(longest) => study.try_change(:swap(Swap { ..longest, minutes: read_swap_minutes(text) }))
   } catch e {

@@ -1,12 +1,13 @@
 // What the screen shows, and what each key does.
 import extra/term_ui as ui
-import extra/tui { Run, Style }
+import extra/tui { Style }
+import ./advice_view
 import ./app { App }
 import ./entry { Question }
 import ./grid
+import ./keys
 import ./sheet { Sheet }
 
-const page_rows = 10
 const alarm = Style { color: :red, bold: true }
 
 // Long names mustn't push the answer off the screen.
@@ -22,6 +23,7 @@ pub fn show(edit state: App) {
   shown = state.shown_sheet()
   title_bar(state)
   ui.canvas((edit frame) => grid.draw(edit frame, state, shown))
+  advice_view.panel(state, shown)
   ui.column(padding: (1, 0), () => {
     if state.save_problem is some(problem) {
       ui.text("NOT SAVED: {problem}. If you quit, the sheet is printed instead.", style: alarm)
@@ -32,6 +34,7 @@ pub fn show(edit state: App) {
       :browsing => browse(edit state)
       :asking(question) => ask(edit state, question)
       :swapping(job, station) => choose_swap(edit state, job, station)
+      :suggesting(job, suggestions) => advice_view.dialog(edit state, shown, job, suggestions)
     }
   })
 }
@@ -82,12 +85,21 @@ fn browse(edit state: App) {
   if ui.is_pressed(:char('h')) { state.ask(:exchange_rate) }
   if ui.is_pressed(:char('m')) { state.start_quieting() }
   if ui.is_pressed(:char('w')) { state.start_swap() }
+  if ui.is_pressed(:char('b')) { state.list_suggestions() }
+  if ui.is_pressed(:char('d')) { state.ask(:suggested_cut) }
   if ui.is_pressed(:tab) { state.switch_sheet() }
   if ui.is_pressed(:char('u')) { state.undo() }
   if ui.is_pressed(:char('q')) { ui.quit() }
 
-  key_line([("Enter", "edit"), ("s", "station"), ("j", "job"), ("l", "limit"), ("h", "halving")])
-  key_line([("m", "quiet"), ("w", "swap"), ("Tab", "before/after"), ("u", "undo"), ("q", "quit")])
+  keys.line([("Enter", "edit"), ("s", "station"), ("j", "job"), ("l", "limit"), ("h", "halving")])
+  keys.line([
+    ("b", "best"),
+    ("m", "quiet"),
+    ("w", "swap"),
+    ("Tab", "before/after"),
+    ("u", "undo"),
+    ("q", "quit"),
+  ])
 }
 
 fn ask(edit state: App, question: Question) {
@@ -99,7 +111,7 @@ fn ask(edit state: App, question: Question) {
   })
 
   if ui.is_pressed(:escape) { state.cancel() }
-  key_line([("Enter", "accept"), ("Esc", "cancel")])
+  keys.line([("Enter", "accept"), ("Esc", "cancel")])
 }
 
 fn choose_swap(edit state: App, job: Size, station: Size) {
@@ -108,17 +120,7 @@ fn choose_swap(edit state: App, job: Size, station: Size) {
   movement_keys(edit state)
   if ui.is_pressed(:enter) or ui.is_pressed(:char('w')) { state.finish_swap() }
   if ui.is_pressed(:escape) { state.cancel() }
-  key_line([("Enter", "choose"), ("Esc", "cancel")])
-}
-
-fn key_line(keys: [(Str, Str)]) {
-  var runs = List<Run>()
-  for (key, action) in keys {
-    runs.push(Run { text: key, style: Style { color: :cyan, bold: true } })
-    runs.push(Run { text: " {action}  " })
-  }
-
-  ui.styled_text(runs, wraps: false)
+  keys.line([("Enter", "choose"), ("Esc", "cancel")])
 }
 
 fn movement_keys(edit state: App) {
@@ -126,8 +128,8 @@ fn movement_keys(edit state: App) {
   if ui.is_pressed(:down) { state.move(1, 0) }
   if ui.is_pressed(:left) { state.move(0, -1) }
   if ui.is_pressed(:right) { state.move(0, 1) }
-  if ui.is_pressed(:page_up) { state.move(-page_rows, 0) }
-  if ui.is_pressed(:page_down) { state.move(page_rows, 0) }
+  if ui.is_pressed(:page_up) { state.move(-keys.page_rows, 0) }
+  if ui.is_pressed(:page_down) { state.move(keys.page_rows, 0) }
   if ui.is_pressed(:home) { state.move(0, -state.cursor.column) }
   if ui.is_pressed(:end) { state.move(0, state.study.sheet.stations.size + 1) }
 }

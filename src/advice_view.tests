@@ -1,0 +1,34 @@
+import ./driver { Driver, down, escape, line_of }
+import ./samples { factory, improved_factory }
+import ./study { Study }
+
+test "the best changes for the selected job are below the grid" {
+  var user = Driver(Study(factory()))
+  screen = user.press("")
+  expect screen.contains("What would reduce Operator's dose most")
+  expect line_of(screen, "│ Quiet") == "│ Quiet Press by 5.0 dB to 111.4% │"
+  expect line_of(screen, "│ Swap")
+    == "│ Swap 46 min of Operator's Press for Packer's Packing to 139.8% │"
+  expect line_of(user.press("d6\r"), "│ Quiet") == "│ Quiet Press by 6.0 dB to 101.6% │"
+}
+
+test "it says what's missing from a row" {
+  var user = Driver(Study(factory()))
+  screen = user.press(down + down)
+  expect screen.contains("The full dose isn't known. Measure Boiler.")
+  expect line_of(screen, "│ Quiet") == "│ Quiet Saw by 5.0 dB to ≥28.3% │"
+  expect user.press("7\r").contains("The minutes come to 487, and the shift is 480.")
+  expect user.press("b").contains("There's no change to suggest")
+}
+
+test "a suggestion can be tried, and gives the dose that it promised" {
+  var user = Driver(Study(factory()))
+  expect line_of(user.press("b" + down + "\r"), "Operator").contains("│ 214.1% 139.8% OVER")
+  _ = user.press("b" + escape)
+  expect user.state.study.changes.size == 1 and user.state.mode is :browsing
+}
+
+test "suggestions build on the changes that are already being tried" {
+  var user = Driver(improved_factory())
+  expect line_of(user.press("b\r"), "Operator").contains("│ 214.1% 32.2% within")
+}

@@ -1,0 +1,17 @@
+// What the parts of the screen share about keys.
+import extra/term_ui as ui
+import extra/tui { Run, Style }
+
+// How far Page Up and Page Down move, and how tall a list in a dialog can be.
+pub const page_rows = 10
+
+// A line of keys, each with what it does.
+pub fn line(keys: [(Str, Str)]) {
+  var runs = List<Run>()
+  for (key, action) in keys {
+    runs.push(Run { text: key, style: Style { color: :cyan, bold: true } })
+    runs.push(Run { text: " {action}  " })
+  }
+
+  ui.styled_text(runs, wraps: false)
+}
