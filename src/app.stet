@@ -12,6 +12,7 @@ pub type Mode =
   // The first task of a swap has been chosen.
   | swapping(job: Size, station: Size)
   | suggesting(job: Size, suggestions: List<Suggestion>)
+  | listing_changes
 
 // A line that's shown until the user does something else.
 pub type Notice = news(Text) | warning(Text)
@@ -43,8 +44,10 @@ pub fn App.shown_sheet(self) -> Sheet {
   if @is_showing_changes() { @study.outcome().sheet } else { @study.sheet }
 }
 
+const no_changes = "No changes are being tried yet."
+
 pub fn App.switch_sheet(edit self) {
-  if @study.changes.is_empty() { return @warn("No changes are being tried yet.") }
+  if @study.changes.is_empty() { return @warn(no_changes) }
   @wants_changes_shown = not @wants_changes_shown
 }
 
@@ -206,4 +209,16 @@ pub fn App.try_suggestion(edit self, chosen: Suggestion) {
   edited.try_change(chosen.change) catch _ { panic("a suggestion fits the sheet it was made for") }
   @replace_study(edited)
   @mode = :browsing
+}
+
+pub fn App.list_changes(edit self) {
+  if @study.changes.is_empty() { return @warn(no_changes) }
+  (@mode, @selected) = (:listing_changes, 0)
+}
+
+pub fn App.drop_selected_change(edit self) {
+  var edited = @study
+  edited.drop_change(@selected)
+  @replace_study(edited)
+  if @study.changes.is_empty() { @mode = :browsing }
 }

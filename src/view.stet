@@ -3,6 +3,7 @@ import extra/term_ui as ui
 import extra/tui { Style }
 import ./advice_view
 import ./app { App }
+import ./changes_view
 import ./entry { Question }
 import ./grid
 import ./keys
@@ -29,12 +30,14 @@ pub fn show(edit state: App) {
       ui.text("NOT SAVED: {problem}. If you quit, the sheet is printed instead.", style: alarm)
     }
 
+    changes_view.misfit_warning(state)
     notice_line(state, shown)
     match state.mode {
       :browsing => browse(edit state)
       :asking(question) => ask(edit state, question)
       :swapping(job, station) => choose_swap(edit state, job, station)
       :suggesting(job, suggestions) => advice_view.dialog(edit state, shown, job, suggestions)
+      :listing_changes => changes_view.dialog(edit state)
     }
   })
 }
@@ -87,6 +90,7 @@ fn browse(edit state: App) {
   if ui.is_pressed(:char('w')) { state.start_swap() }
   if ui.is_pressed(:char('b')) { state.list_suggestions() }
   if ui.is_pressed(:char('d')) { state.ask(:suggested_cut) }
+  if ui.is_pressed(:char('c')) { state.list_changes() }
   if ui.is_pressed(:tab) { state.switch_sheet() }
   if ui.is_pressed(:char('u')) { state.undo() }
   if ui.is_pressed(:char('q')) { ui.quit() }
@@ -96,6 +100,7 @@ fn browse(edit state: App) {
     ("b", "best"),
     ("m", "quiet"),
     ("w", "swap"),
+    ("c", "changes"),
     ("Tab", "before/after"),
     ("u", "undo"),
     ("q", "quit"),

@@ -1,0 +1,39 @@
+// Shows the changes that are being tried.
+import extra/term_ui as ui
+import extra/tui { Style }
+import ./app { App }
+import ./keys
+
+const misfit_style = Style { color: :yellow }
+
+pub fn misfit_warning(state: App) {
+  count = state.study.outcome().misfits.count(misfit => misfit is not none)
+  if count > 0 {
+    subject = count.with_noun("change no longer fits, and is", "changes no longer fit, and are")
+    ui.label("{subject} left out. Press c to see why.", style: misfit_style)
+  }
+}
+
+pub fn dialog(edit state: App) {
+  misfits = state.study.outcome().misfits
+  ui.dialog(
+    "changes",
+    "Changes being tried, in order",
+    width: :percent(96),
+    gap: 1,
+    children: () => {
+      rows = misfits.size + misfits.count(misfit => misfit is not none)
+      height: ui.Length = :fixed(min(rows, keys.page_rows))
+      state.selected = ui.list("list", misfits.size, state.selected, height: height, item: at => {
+        ui.label("{at + 1}. {state.study.changes[at].describe(state.study.sheet)}")
+        if misfits[at] is some(misfit) {
+          ui.label("   Left out: {misfit.describe(state.study.sheet)}", style: misfit_style)
+        }
+      })
+
+      if ui.is_pressed(:delete) or ui.is_pressed(:backspace) { state.drop_selected_change() }
+      if ui.is_pressed(:escape) { state.cancel() }
+      keys.line([("Del", "drop it"), ("Esc", "close")])
+    },
+  )
+}
