@@ -17,6 +17,8 @@ fn is_name(text: Str) -> Bool {
 // `level` is none until the station has been measured.
 pub data Station { name: Name, level: Level? = none }
 
+pub fn Station.level_text(self) -> Text { @level.map(level => "{level}") else "unmeasured" }
+
 // `minutes` has an entry for each of the sheet's stations, in their order.
 pub data Job { name: Name, shift: Shift, minutes: List<Minutes> }
 

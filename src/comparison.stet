@@ -1,0 +1,105 @@
+// The before and after comparison, as CSV for a spreadsheet.
+import csv
+import ./sheet { Sheet }
+import ./study { Study }
+import ./summary { Summary }
+
+// Why a study can't be exported yet.
+pub data NotReady { reason: Text }
+
+// A comparison is read by people who can't see the warnings on the screen, so it has to be whole.
+pub fn check_ready(study: Study) {
+  claim if succeeds {
+    every job in study.sheet.jobs { job.minutes.sum() == job.shift }
+  }
+
+  if study.sheet.jobs.is_empty() { fail NotReady { reason: "there are no jobs" } }
+  for job in study.sheet.jobs {
+    if job.minutes_left() != 0 {
+      fail NotReady { reason: "{job.name}'s minutes don't add up to the shift" }
+    }
+  }
+
+  if study.outcome().misfits.find_where(misfit => misfit is not none) is some(at) {
+    fail NotReady { reason: "change {at + 1} no longer fits" }
+  }
+}
+
+pub fn to_csv(study: Study) -> Text {
+  claim if succeeds {
+    every job in study.sheet.jobs { job.minutes.sum() == job.shift }
+  }
+
+  check_ready(study)
+  (before, after) = (study.sheet, study.outcome().sheet)
+  tables = [
+    dose_rows(before, after),
+    criteria_rows(before),
+    change_rows(study),
+    level_rows(before, after),
+    minute_rows(before, after),
+  ]
+
+  // Excel needs the byte-order mark to read UTF-8.
+  "\u{feff}{tables.map(rows => write_table(rows)).join("\r\n")}"
+}
+
+fn write_table(rows: [List<Text>]) -> Text {
+  var writer = csv.Writer.for_people(',', [:words])
+  for row in rows { writer.write_row(row) }
+  writer.take_text()
+}
+
+fn dose_rows(before: Sheet, after: Sheet) -> List<List<Text>> {
+  titles: List<Text> = ["Job", "Shift (min)"]
+  var rows: List<List<Text>> = [titles + result_titles("before") + result_titles("after")]
+  for at, job in before.jobs {
+    names: List<Text> = [job.name, "{job.shift}"]
+    rows.push(
+      names
+        + result_cells(summary.of(before, job))
+        + result_cells(summary.of(after, after.jobs[at]))
+    )
+  }
+
+  rows
+}
+
+fn result_titles(when: Str) -> List<Text> { ["Dose {when}", "Limit {when}", "Largest {when}"] }
+
+fn result_cells(result: Summary) -> List<Text> { [result.dose, result.status, result.largest] }
+
+fn criteria_rows(grid: Sheet) -> List<List<Text>> {
+  [
+    ["Daily limit (dB(A) for 8 h)", "{grid.criteria.limit}"],
+    ["Increase that halves the time (dB)", "{grid.criteria.exchange_rate}"],
+  ]
+}
+
+fn change_rows(study: Study) -> List<List<Text>> {
+  var rows: List<List<Text>> = [["Changes tried"]]
+  for tried in study.changes { rows.push([tried.describe(study.sheet)]) }
+  if study.changes.is_empty() { rows.push(["None"]) }
+  rows
+}
+
+fn level_rows(before: Sheet, after: Sheet) -> List<List<Text>> {
+  var rows: List<List<Text>> = [["Station", "dB(A) before", "dB(A) after"]]
+  for at, station in before.stations {
+    rows.push([station.name, station.level_text(), after.stations[at].level_text()])
+  }
+
+  rows
+}
+
+fn minute_rows(before: Sheet, after: Sheet) -> List<List<Text>> {
+  var rows: List<List<Text>> = [["Job", "Station", "Minutes before", "Minutes after"]]
+  for row, job in before.jobs {
+    for column, station in before.stations {
+      (was, is_now) = (job.minutes[column], after.jobs[row].minutes[column])
+      if was > 0 or is_now > 0 { rows.push([job.name, station.name, "{was}", "{is_now}"]) }
+    }
+  }
+
+  rows
+}

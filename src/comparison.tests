@@ -1,0 +1,55 @@
+import ./samples { factory, improved_factory }
+
+test "the comparison has the results, and all that they were worked out from" {
+  expected = """
+    Job,Shift (min),Dose before,Limit before,Largest before,Dose after,Limit after,Largest after
+    Operator,480,214.1%,OVER,Press,57.9%,within,Press
+    Packer,480,25.0%,within,Packing,68.8%,within,Saw
+    Fitter,480,≥62.5%,unmeasured,Saw,≥62.5%,unmeasured,Saw
+
+    Daily limit (dB(A) for 8 h),85.0
+    Increase that halves the time (dB),3.0
+
+    Changes tried
+    Quiet Press by 6.0 dB
+    Swap 120 min of Operator's Saw for Packer's Packing
+
+    Station,dB(A) before,dB(A) after
+    Press,94.0,88.0
+    Saw,88.0,88.0
+    Packing,79.0,79.0
+    Boiler,unmeasured,unmeasured
+
+    Job,Station,Minutes before,Minutes after
+    Operator,Press,90,90
+    Operator,Saw,120,0
+    Operator,Packing,270,390
+    Packer,Saw,0,120
+    Packer,Packing,480,360
+    Fitter,Saw,120,120
+    Fitter,Packing,240,240
+    Fitter,Boiler,120,120
+    """
+  expect to_csv(improved_factory()) == "\u{feff}{expected}\n".replace("\n", "\r\n")
+}
+
+test "a sheet with no changes can be exported too" {
+  expect to_csv(Study(factory())).contains("Changes tried\r\nNone\r\n")
+}
+
+test "a name can't run as a formula or spill into the next cell" {
+  var study = Study(factory())
+  study.sheet.rename_job(0, "=1+1")
+  study.sheet.rename_station(0, "=A1, left")
+  expect csv.rows(to_csv(study), ',')[1][..5] == ["'=1+1", "480", "214.1%", "OVER", "'=A1, left"]
+}
+
+test "nothing is exported while a job doesn't add up or a change doesn't fit" {
+  var study = improved_factory()
+  study.sheet.set_level(0, none)
+  expect to_csv(study) fails NotReady { reason: "change 1 no longer fits" }
+
+  study.sheet.set_shift(2, 481)
+  expect to_csv(study) fails NotReady { reason: "Fitter's minutes don't add up to the shift" }
+  expect to_csv(Study(Sheet.new())) fails NotReady { reason: "there are no jobs" }
+}
