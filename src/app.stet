@@ -1,8 +1,10 @@
 // The state of the interface, and what the user can do to it. It knows nothing about the screen.
 import ./advice { Suggestion }
 import ./change { Misfit, Swap, SwapMinutes }
+import ./comparison
 import ./cursor { Cursor }
 import ./entry { Question }
+import ./export_file { Request, Result }
 import ./sheet { Minutes, Sheet }
 import ./study { Study }
 
@@ -13,6 +15,8 @@ pub type Mode =
   | swapping(job: Size, station: Size)
   | suggesting(job: Size, suggestions: List<Suggestion>)
   | listing_changes
+  | naming_export
+  | confirming_replace(name: Text)
 
 // A line that's shown until the user does something else.
 pub type Notice = news(Text) | warning(Text)
@@ -221,4 +225,18 @@ pub fn App.drop_selected_change(edit self) {
   edited.drop_change(@selected)
   @replace_study(edited)
   if @study.changes.is_empty() { @mode = :browsing }
+}
+
+pub fn App.start_export(edit self) {
+  comparison.check_ready(@study) catch e { return @warn("Can't export yet: {e.reason}.") }
+  (@mode, @typed) = (:naming_export, "")
+}
+
+pub fn App.export(edit self, name: Str, may_replace: Bool, write: fn(Request) -> Result) {
+  contents = comparison.to_csv(@study) catch _ { panic("start_export found the study ready") }
+  match write(Request { name, contents, may_replace }) {
+    :written => (@mode, @notice) = (:browsing, :news("Exported the comparison to {name}."))
+    :exists => @mode = :confirming_replace(name)
+    :failed(reason) => (@mode, @notice) = (:naming_export, :warning("Can't export: {reason}."))
+  }
 }

@@ -21,7 +21,9 @@ pub fn Driver.new(take study: Study, size: (Int, Int) = (80, 24)) -> Driver {
 }
 
 fn Driver.frame(edit self) -> Frame {
-  @session.render((edit provider) => with ui.View = edit provider { view.show(edit @state) })
+  @session.render((edit provider) => with ui.View = edit provider {
+    view.show(edit @state, _ => :written)
+  })
 }
 
 // Types the keys, and returns the text on the screen.

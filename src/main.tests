@@ -3,6 +3,7 @@ import sockets { FakeSignals }
 import system { FakeDisk, FakeEnv, FakeLog, FakeStdin, FakeStdout }
 import tasks
 import unix { FakeTerminal }
+import ./comparison
 import ./samples { improved_factory }
 import ./study { Study }
 
@@ -80,4 +81,31 @@ test "a sheet that can't be saved is printed at the end" {
   Stdin.after(2s, "q")
   expect main() == 1
   expect Stdout.out.contains("NOT SAVED") and Stdout.out.contains(`"level": 94.0`)
+}
+
+fn run_on_factory(keys: Str) {
+  run_as_written()
+  Fs.files["factory.json"] = improved_factory().to_json().into_bytes()
+  Stdin.after(1s, keys)
+  Stdin.after(2s, "\x03")
+  _ = main()
+}
+
+test "the comparison is exported under the usual name, or one that's typed" {
+  run_on_factory("e\replan b\r")
+  expected = comparison.to_csv(improved_factory())
+  expect Fs.files["comparison.csv"] == expected and Fs.files["plan b.csv"] == expected
+}
+
+test "an export replaces a file only after a y" {
+  Fs.files["comparison.csv"] = copy "last year's".bytes
+  key = each("y", "n", "\r")
+  run_on_factory("e\r{key}")
+  expect (Fs.files["comparison.csv"] == "last year's") == (key != "y")
+}
+
+test "an export that fails says so" {
+  Fs.free_bytes = 0
+  run_on_factory(each("e\r", "e../up\r"))
+  expect Stdout.out.contains("Can't export") and not Stdout.out.contains("Exported")
 }

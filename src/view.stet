@@ -5,6 +5,8 @@ import ./advice_view
 import ./app { App }
 import ./changes_view
 import ./entry { Question }
+import ./export_file { Request, Result }
+import ./export_view
 import ./grid
 import ./keys
 import ./sheet { Sheet }
@@ -15,7 +17,7 @@ const alarm = Style { color: :red, bold: true }
 const max_question_width = 56
 
 // This runs again after every key or timer, so the state only changes inside a handler.
-pub fn show(edit state: App) {
+pub fn show(edit state: App, write_export: fn(Request) -> Result) {
   ui.intercept_keys(_ => {
     state.notice = none
     false
@@ -38,6 +40,8 @@ pub fn show(edit state: App) {
       :swapping(job, station) => choose_swap(edit state, job, station)
       :suggesting(job, suggestions) => advice_view.dialog(edit state, shown, job, suggestions)
       :listing_changes => changes_view.dialog(edit state)
+      :naming_export => export_view.ask_name(edit state, write_export)
+      :confirming_replace(name) => export_view.ask_to_replace(edit state, name, write_export)
     }
   })
 }
@@ -91,18 +95,26 @@ fn browse(edit state: App) {
   if ui.is_pressed(:char('b')) { state.list_suggestions() }
   if ui.is_pressed(:char('d')) { state.ask(:suggested_cut) }
   if ui.is_pressed(:char('c')) { state.list_changes() }
+  if ui.is_pressed(:char('e')) { state.start_export() }
   if ui.is_pressed(:tab) { state.switch_sheet() }
   if ui.is_pressed(:char('u')) { state.undo() }
   if ui.is_pressed(:char('q')) { ui.quit() }
 
-  keys.line([("Enter", "edit"), ("s", "station"), ("j", "job"), ("l", "limit"), ("h", "halving")])
+  keys.line([
+    ("Enter", "edit"),
+    ("s", "station"),
+    ("j", "job"),
+    ("l", "limit"),
+    ("h", "halving"),
+    ("u", "undo"),
+  ])
   keys.line([
     ("b", "best"),
     ("m", "quiet"),
     ("w", "swap"),
     ("c", "changes"),
     ("Tab", "before/after"),
-    ("u", "undo"),
+    ("e", "export"),
     ("q", "quit"),
   ])
 }

@@ -132,3 +132,8 @@ test "the changed sheet can't be edited" {
   expect user.press("\t" + each("5", "\r", "=", delete)).contains("Press Tab to edit")
   expect user.state.study == improved_factory() and user.state.mode is :browsing
 }
+
+test "a job that doesn't add up stops an export" {
+  var user = Driver(Study(factory()))
+  expect user.press("1\re").contains("Can't export yet: Operator's minutes don't add up")
+}

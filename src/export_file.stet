@@ -1,0 +1,33 @@
+// Writes a comparison to a file in the working folder.
+import io
+
+// `name` is as the user typed it, so it can't be trusted to be one.
+pub data Request { name: Text, contents: Text, may_replace: Bool }
+
+pub type Result = written | exists | failed(reason: Text)
+
+const max_wait = 1s
+
+pub fn write(request: Request, sheet_path: Path) -> Result {
+  // Nothing is replaced unless the user has agreed, and the sheet itself never is.
+  claim if not request.may_replace { io.save never called }
+  claim before io.save(path, _, _) { io.is_same_file(path, sheet_path) returned false }
+
+  if request.name.has('/') {
+    return :failed("type just a name, since it goes in the current folder")
+  }
+
+  path: Path = "./{request.name}"
+  {
+    if io.is_same_file(path, sheet_path) { return :failed("that's the sheet's own file") }
+    if request.may_replace {
+      io.save(path, request.contents)
+    } else {
+      io.save_new(path, request.contents, wait: max_wait)
+    }
+  } catch e {
+    return if e.reason is :exists { :exists } else { :failed("{e}") }
+  }
+
+  :written
+}

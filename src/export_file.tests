@@ -1,0 +1,10 @@
+import system { FakeDisk }
+
+with Fs, Disk, FileInfo, FileControl = FakeDisk.new()
+
+test "the sheet's own file is never replaced" {
+  Fs.files["sheet.csv"] = copy "the sheet".bytes
+  request = Request { name: "sheet.csv", contents: "a comparison", may_replace: each(false, true) }
+  expect write(request, "sheet.csv") == :failed("that's the sheet's own file")
+  expect Fs.files["sheet.csv"] == "the sheet"
+}
