@@ -15,6 +15,7 @@ pub type Mode =
   | swapping(job: Size, station: Size)
   | suggesting(job: Size, suggestions: List<Suggestion>)
   | listing_changes
+  | helping
   | naming_export
   | confirming_replace(name: Text)
 
@@ -84,6 +85,8 @@ pub fn App.undo(edit self) {
 pub fn App.ask(edit self, question: Question, take typed: Text = "") {
   (@mode, @typed) = (:asking(question), typed)
 }
+
+pub fn App.show_help(edit self) { @mode = :helping }
 
 pub fn App.cancel(edit self) { @mode = :browsing }
 

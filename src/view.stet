@@ -40,6 +40,7 @@ pub fn show(edit state: App, write_export: fn(Request) -> Result) {
       :swapping(job, station) => choose_swap(edit state, job, station)
       :suggesting(job, suggestions) => advice_view.dialog(edit state, shown, job, suggestions)
       :listing_changes => changes_view.dialog(edit state)
+      :helping => help(edit state)
       :naming_export => export_view.ask_name(edit state, write_export)
       :confirming_replace(name) => export_view.ask_to_replace(edit state, name, write_export)
     }
@@ -96,6 +97,7 @@ fn browse(edit state: App) {
   if ui.is_pressed(:char('d')) { state.ask(:suggested_cut) }
   if ui.is_pressed(:char('c')) { state.list_changes() }
   if ui.is_pressed(:char('e')) { state.start_export() }
+  if ui.is_pressed(:char('?')) { state.show_help() }
   if ui.is_pressed(:tab) { state.switch_sheet() }
   if ui.is_pressed(:char('u')) { state.undo() }
   if ui.is_pressed(:char('q')) { ui.quit() }
@@ -107,6 +109,7 @@ fn browse(edit state: App) {
     ("l", "limit"),
     ("h", "halving"),
     ("u", "undo"),
+    ("?", "help"),
   ])
   keys.line([
     ("b", "best"),
@@ -138,6 +141,45 @@ fn choose_swap(edit state: App, job: Size, station: Size) {
   if ui.is_pressed(:enter) or ui.is_pressed(:char('w')) { state.finish_swap() }
   if ui.is_pressed(:escape) { state.cancel() }
   keys.line([("Enter", "choose"), ("Esc", "cancel")])
+}
+
+const key_guide: [(Str, Str)] = [
+  ("Arrows", "Move. So do Home, End, Page Up and Page Down."),
+  ("Enter", "Edit this cell. Typing a digit replaces it."),
+  ("=", "Make this job's minutes add up, by changing this cell."),
+  ("Del", "Empty a number, or remove the job or station named here."),
+  ("s  j", "Add a station, or a job."),
+  ("l", "Set the daily limit, in dB(A) for 8 hours."),
+  ("h", "Set the increase in dB that halves the allowed time."),
+  ("b", "List the best changes for this job, and try one."),
+  ("d", "Set how many dB those suggestions quiet a station by."),
+  ("m", "Try quieting the machine in this column."),
+  ("w", "Try swapping this task for another job's."),
+  ("c", "List the changes being tried, and drop any."),
+  ("Tab", "Switch between the sheet as measured and with changes."),
+  ("e", "Export the before and after comparison as CSV."),
+  ("u", "Undo."),
+  ("q", "Quit. Edits are saved as you make them."),
+]
+
+fn help(edit state: App) {
+  ui.dialog("help", "Keys", width: :fixed(70), gap: 1, children: () => {
+    ui.column(
+      children: () => for (key, action) in key_guide {
+        ui.row(children: () => {
+          ui.label(key, style: keys.style, width: :fixed(8))
+          ui.label(action)
+        })
+      }
+    )
+
+    ui.text("A dose marked ≥ leaves out a task that hasn't been measured.")
+    if ui.is_pressed(:escape) or ui.is_pressed(:char('?')) or ui.is_pressed(:char('q')) {
+      state.cancel()
+    }
+
+    keys.line([("Esc", "close")])
+  })
 }
 
 fn movement_keys(edit state: App) {

@@ -137,3 +137,9 @@ test "a job that doesn't add up stops an export" {
   var user = Driver(Study(factory()))
   expect user.press("1\re").contains("Can't export yet: Operator's minutes don't add up")
 }
+
+test "? explains the keys" {
+  var user = Driver(Study(factory()))
+  expect user.press("?").contains("Try quieting the machine in this column.")
+  expect not user.press(escape).contains("Try quieting")
+}
