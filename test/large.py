@@ -1,0 +1,65 @@
+#!/usr/bin/env python3
+"""Runs the built program on a very large factory, and checks its export by the handbook's formula."""
+import csv
+import fcntl
+import json
+import os
+import pty
+import random
+import struct
+import subprocess
+import termios
+import time
+
+JOBS, STATIONS = 1000, 100
+
+# Every job visits every station, which gives the most swaps to consider.
+random.seed(1)
+levels = [random.randint(600, 920) / 10 for _ in range(STATIONS)]
+jobs = []
+for number in range(JOBS):
+    minutes = [random.randint(1, 9) for _ in range(STATIONS)]
+    jobs.append({"name": f"Job {number}", "shift": sum(minutes), "minutes": minutes})
+
+
+def percent(job, levels):
+    allowed = [480 / 2 ** ((level - 85) / 3) for level in levels]
+    return 100 * sum(spent / limit for spent, limit in zip(job["minutes"], allowed))
+
+
+# The cursor starts on the worst job, for which nearly everyone else is a partner to consider.
+jobs.sort(key=lambda job: -percent(job, levels))
+with open("factory.json", "w") as file:
+    stations = [{"name": f"S{at}", "level": level} for at, level in enumerate(levels)]
+    criteria = {"limit": 85, "exchange_rate": 3}
+    json.dump({"sheet": {"criteria": criteria, "stations": stations, "jobs": jobs}}, file)
+
+keyboard, terminal = pty.openpty()
+fcntl.ioctl(terminal, termios.TIOCSWINSZ, struct.pack("4H", 24, 80, 0, 0))
+program = subprocess.Popen([os.environ["PROGRAM"], "factory.json"], stdin=terminal, stdout=terminal)
+os.close(terminal)
+
+screen = b""
+while b"quit" not in screen:
+    screen += os.read(keyboard, 4096)
+
+# Walk down 20 jobs, look at the suggestions, quiet the first station, export and quit.
+start = time.monotonic()
+keys = [b"\x1b[B"] * 20 + [b"b", b"\r", b"u", b"m", b"7", b"\r", b"e", b"\r", b"q"]
+os.write(keyboard, b"".join(keys))
+try:
+    while os.read(keyboard, 4096):
+        pass
+except OSError:
+    pass  # This is how Linux says that the program has closed the terminal.
+
+assert program.wait() == 0
+print(f"{(time.monotonic() - start) / len(keys) * 1000:.0f} ms for each key")
+
+with open("comparison.csv", encoding="utf-8-sig") as file:
+    rows = list(csv.DictReader(file))[:JOBS]
+for job, row in zip(jobs, rows, strict=True):
+    for when, heard in [("before", levels), ("after", [levels[0] - 7] + levels[1:])]:
+        exact = percent(job, heard)
+        assert -1e-9 <= float(row[f"Dose {when}"].rstrip("%")) - exact < 0.1, (row, exact)
+        assert row[f"Limit {when}"] == ("within" if exact <= 100 else "OVER"), (row, exact)
