@@ -55,9 +55,11 @@ fn best_swap(grid: Sheet, job: Size, own: Exposure, tasks: [Task], colleague: Si
   for taken in measured_tasks(grid, grid.jobs[colleague]) {
     for given in tasks {
       per_minute = given.intensity - taken.intensity
-      if per_minute <= 0 { continue }
-
       available = min(given.minutes, taken.minutes)
+
+      // Most pairs couldn't win even if all of their minutes were swapped, and dividing is slow.
+      if per_minute * available <= (best?.saving else 0) { continue }
+
       minutes = minutes_to_swap(own, theirs.exposure, per_minute, available)
       saving = per_minute * minutes
       if saving <= (best?.saving else 0) { continue }
