@@ -1,6 +1,6 @@
 // Shows what would reduce the selected job's dose most.
 import extra/term_ui as ui
-import extra/tui { Style }
+import extra/tui { Run, Style }
 import ./advice { Suggestion }
 import ./app { App }
 import ./dose { Dose }
@@ -37,7 +37,7 @@ pub fn panel(state: App, shown: Sheet) {
     }
 
     for found in advice.for_job(shown, job, state.study.cut).first_items(rows) {
-      suggestion_row(shown, known, found)
+      suggestion_row(shown, known, found, wraps: false)
     }
   })
 }
@@ -57,10 +57,10 @@ fn unmeasured_tasks(shown: Sheet, job: Job) -> List<Text> {
   names
 }
 
-fn suggestion_row(shown: Sheet, before: Dose, found: Suggestion) {
+fn suggestion_row(shown: Sheet, before: Dose, found: Suggestion, wraps: Bool) {
   after = Dose { ..before, exposure: before.exposure - found.saving }
   ui.row(gap: 1, () => {
-    ui.label(found.change.describe(shown), width: :fill)
+    ui.styled_text([Run { text: found.change.describe(shown) }], wraps, width: :fill)
     ui.label(
       "to {summary.percent(after.exposure, after.has_unmeasured_task)}",
       style: grid.verdict_style(dose.verdict(after)),
@@ -71,10 +71,10 @@ fn suggestion_row(shown: Sheet, before: Dose, found: Suggestion) {
 // Lists all of a job's suggestions, for the user to try one.
 pub fn dialog(edit state: App, shown: Sheet, job: Size, suggestions: [Suggestion]) {
   known = dose.of(shown, shown.jobs[job]) else panic("a job that has suggestions has a dose")
-  ui.dialog("suggestions", title(shown.jobs[job]), width: :percent(96), gap: 1, children: () => {
-    height: ui.Length = :fixed(min(suggestions.size, keys.page_rows))
+  ui.dialog("suggestions", title(shown.jobs[job]), width: :fill, gap: 1, children: () => {
+    height: ui.Length = :fixed(keys.page_rows)
     state.selected = ui.list("list", suggestions.size, state.selected, height: height, item: at => {
-      suggestion_row(shown, known, suggestions[at])
+      suggestion_row(shown, known, suggestions[at], wraps: true)
     })
 
     if ui.is_pressed(:enter) { state.try_suggestion(suggestions[state.selected]) }

@@ -32,3 +32,11 @@ test "suggestions build on the changes that are already being tried" {
   var user = Driver(improved_factory())
   expect line_of(user.press("b\r"), "Operator").contains("│ 214.1% 32.2% within")
 }
+
+test "a suggestion with long names can be read to its end" {
+  var study = Study(factory())
+  study.sheet.rename_job(0, "Hydraulic press operator, night shift")
+  study.sheet.rename_station(2, "Packing and dispatch bay, north end")
+  var user = Driver(study)
+  expect user.press("b").contains("north end")
+}

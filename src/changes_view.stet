@@ -16,24 +16,17 @@ pub fn misfit_warning(state: App) {
 
 pub fn dialog(edit state: App) {
   misfits = state.study.outcome().misfits
-  ui.dialog(
-    "changes",
-    "Changes being tried, in order",
-    width: :percent(96),
-    gap: 1,
-    children: () => {
-      rows = misfits.size + misfits.count(misfit => misfit is not none)
-      height: ui.Length = :fixed(min(rows, keys.page_rows))
-      state.selected = ui.list("list", misfits.size, state.selected, height: height, item: at => {
-        ui.label("{at + 1}. {state.study.changes[at].describe(state.study.sheet)}")
-        if misfits[at] is some(misfit) {
-          ui.label("   Left out: {misfit.describe(state.study.sheet)}", style: misfit_style)
-        }
-      })
+  ui.dialog("changes", "Changes being tried, in order", width: :fill, gap: 1, children: () => {
+    height: ui.Length = :fixed(keys.page_rows)
+    state.selected = ui.list("list", misfits.size, state.selected, height: height, item: at => {
+      ui.text("{at + 1}. {state.study.changes[at].describe(state.study.sheet)}")
+      if misfits[at] is some(misfit) {
+        ui.text("Left out: {misfit.describe(state.study.sheet)}", style: misfit_style)
+      }
+    })
 
-      if ui.is_pressed(:delete) or ui.is_pressed(:backspace) { state.drop_selected_change() }
-      if ui.is_pressed(:escape) { state.cancel() }
-      keys.line([("Del", "drop it"), ("Esc", "close")])
-    },
-  )
+    if ui.is_pressed(:delete) or ui.is_pressed(:backspace) { state.drop_selected_change() }
+    if ui.is_pressed(:escape) { state.cancel() }
+    keys.line([("Del", "drop it"), ("Esc", "close")])
+  })
 }

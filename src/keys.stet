@@ -2,7 +2,7 @@
 import extra/term_ui as ui
 import extra/tui { Run, Style }
 
-// How far Page Up and Page Down move, and how tall a list in a dialog can be.
+// How far Page Up and Page Down move, and how tall a list in a dialog is.
 pub const page_rows = 10
 
 pub const style = Style { color: :cyan, bold: true }

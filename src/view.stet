@@ -163,7 +163,7 @@ const key_guide: [(Str, Str)] = [
 ]
 
 fn help(edit state: App) {
-  ui.dialog("help", "Keys", width: :fixed(70), gap: 1, children: () => {
+  ui.dialog("help", "Keys", width: :fill, gap: 1, children: () => {
     ui.column(
       children: () => for (key, action) in key_guide {
         ui.row(children: () => {
