@@ -14,3 +14,18 @@
 5. Trying a change never alters my measurements, and a swap never changes the length of a shift or the minutes worked at a station.
 6. A suggested change does what it says, and never puts a colleague over the limit.
 7. My sheet is never lost or overwritten without my being told.
+
+## Other rules
+- A new sheet starts at 85 dB(A) and 3 dB, a new job has a 480-minute shift, and suggestions quiet a station by 5 dB.
+- Decibels have at most one decimal place. A level is 0 to 160, the limit 50 to 120, and the halving 2 to 10. Minutes are whole, and a shift is 1 to 1,440. Anything else is refused, never rounded.
+- No two jobs, and no two stations, share a name, whatever its case.
+- A job with an unmeasured task is shown as over the limit if its measured tasks alone are. A station where it spends no time doesn't count.
+- The largest contributor is the largest that was measured, and the first of them in a tie.
+- Quieting lowers one station's level for every job, and no other station's. An unmeasured station can't be quieted.
+- A swap trades equal minutes. One made by hand may put a job over the limit or onto an unmeasured task, and its row then says so.
+- A suggested swap is between measured stations, with a colleague who is within the limit and has a lower dose. It's as long as best evens out their two doses, short of taking the colleague over. Each colleague's best swap is listed.
+- Changes apply in order, and each new one builds on the others. They're saved with the sheet. Cells can only be edited on the sheet as measured.
+- A change that stops fitting after an edit is left out, with a warning, and nothing is exported until it fits or is dropped. Removing a job or a station drops the changes that name it.
+- Undo goes back as far as the start of this run.
+- If the sheet can't be saved, or another program has changed its file, the screen says so, and quitting prints the sheet and exits with 1. A file that isn't a valid sheet is refused and left alone.
+- An export's name gets .csv if it lacks that. It replaces a file only after a y, and never the sheet's own.
