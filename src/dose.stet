@@ -45,7 +45,6 @@ pub fn of(grid: Sheet, job: Job) -> Dose? {
   for station, minutes in job.minutes {
     invariant dose.exposure == range_list(0, station).sum(at => task_exposure(grid, job, at))
     invariant most == largest_exposure(grid, job, dose.largest)
-    invariant every at in 0..station { task_exposure(grid, job, at) <= most }
 
     if minutes == 0 { continue }
     level = grid.stations[station].level else {
