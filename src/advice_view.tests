@@ -40,3 +40,16 @@ test "a suggestion with long names can be read to its end" {
   var user = Driver(study)
   expect user.press("b").contains("north end")
 }
+
+test "a suggestion is green only if it would leave the job within the limit" {
+  var user = Driver(Study(factory()), (80, 30))
+  (open, close) = each(("", ""), ("b", escape))
+  _ = user.press("d6\r" + open)
+  expect user.words_in(:red, "Quiet Press") == "to 101.6%"
+
+  _ = user.press(close + "d9\r" + open)
+  expect user.words_in(:green, "Quiet Press") == "to 82.9%"
+
+  _ = user.press(close + down + down + open)
+  expect user.words_in(:yellow, "Quiet Saw") == "to ≥18.8%"
+}

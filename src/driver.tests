@@ -1,6 +1,6 @@
 // Runs the view with no terminal, for tests.
 import extra/term_ui as ui
-import extra/tui { Frame }
+import extra/tui { Color, Frame }
 import ./app { App }
 import ./study { Study }
 import ./view
@@ -33,6 +33,15 @@ pub fn Driver.press(edit self, keys: Str) -> Text {
 }
 
 pub fn Driver.highlighted(edit self) -> Text { ui.highlighted_text(@frame()).trim() }
+
+// Returns the words of this color on the first line that contains `text`.
+pub fn Driver.words_in(edit self, color: Color, text: Str) -> Text {
+  frame = @frame()
+  row = frame.text().lines().find_where(line => line.contains(text))
+    else panic("{text} isn't in\n{frame.text()}")
+  colored = frame.runs()[row].filter(run => run.style.color == color)
+  colored.map(run => run.text).join(" ").words().list().join(" ")
+}
 
 // Returns the first line that starts with this text, with single spaces between its words.
 pub fn line_of(screen: Str, start: Str) -> Text {

@@ -23,6 +23,11 @@ pub table verdict_style(verdict: Verdict) -> Style {
   :unbalanced => Style { color: :magenta }
 }
 
+// Color says "within" too, and beside some doses it's all that does.
+claim every verdict: Verdict {
+  (verdict_style(verdict).color == :green) == (verdict is :within)
+}
+
 pub fn draw(edit frame: Frame, state: App, shown: Sheet) {
   cursor = state.cursor
   (first_job, end_job) =

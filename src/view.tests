@@ -143,3 +143,22 @@ test "? explains the keys" {
   expect user.press("?").contains("Try quieting the machine in this column.")
   expect not user.press(escape).contains("Try quieting")
 }
+
+test "each dose has the color of its own verdict, before and after" {
+  var user = Driver(improved_factory())
+  _ = user.press("\t")
+  expect user.words_in(:red, "Operator") == "214.1%"
+  expect user.words_in(:green, "Operator") == "57.9% within"
+  expect user.words_in(:yellow, "Fitter") == "≥62.5% ≥62.5% unmeasured"
+
+  // The packer takes a minute at the boiler.
+  _ = user.press(down + right + right + "w" + down + right + "\r1\r")
+  expect user.words_in(:green, "Packer") == "25.0%"
+  expect user.words_in(:yellow, "Packer") == "≥68.7% unmeasured"
+}
+
+test "a job that doesn't add up has a color of its own" {
+  var user = Driver(Study(factory()))
+  _ = user.press(down + "1\r")
+  expect user.words_in(:magenta, "Packer") == "1 min extra"
+}
