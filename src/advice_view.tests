@@ -35,8 +35,8 @@ test "suggestions build on the changes that are already being tried" {
 
 test "a suggestion with long names can be read to its end" {
   var study = Study(factory())
-  study.sheet.rename_job(0, "Hydraulic press operator, night shift")
-  study.sheet.rename_station(2, "Packing and dispatch bay, north end")
+  study.rename_job(0, "Hydraulic press operator, night shift")
+  study.rename_station(2, "Packing and dispatch bay, north end")
   var user = Driver(study)
   expect user.press("b").contains("north end")
 }

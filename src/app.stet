@@ -133,7 +133,7 @@ pub fn App.fill_shift(edit self) {
     else return @warn("The other stations already take more than the shift.")
 
   var edited = @study
-  edited.sheet.set_minutes(job, station, minutes)
+  edited.set_minutes(job, station, minutes)
   @replace_study(edited)
 }
 
@@ -143,8 +143,8 @@ pub fn App.erase(edit self) {
   cell = @cursor.cell() else return
   var edited = @study
   match cell {
-    :level(station) => edited.sheet.set_level(station, none)
-    :minutes(job, station) => edited.sheet.set_minutes(job, station, 0)
+    :level(station) => edited.set_level(station, none)
+    :minutes(job, station) => edited.set_minutes(job, station, 0)
     :shift(_) => return @warn("A job needs a shift. To remove the job, move to its name.")
     :station_name(station) => {
       edited.remove_station(station)

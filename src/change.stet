@@ -1,6 +1,6 @@
 // The changes that can be tried on a sheet.
 import json { Json }
-import ./sheet { Minutes, Sheet }
+import ./sheet { Minutes, Name, Sheet }
 import ./sound { Level }
 
 pub type Cut = Level where it > 0
@@ -35,6 +35,35 @@ pub fn Change.is_about(self, grid: Sheet) -> Bool {
     :quiet(quieting) => quieting.station < grid.stations.size
     :swap(trade) => max(trade.job, trade.other_job) < grid.jobs.size
       and max(trade.station, trade.other_station) < grid.stations.size
+  }
+}
+
+pub spec fn Change.names_station(self, station: Int) -> Bool {
+  match self {
+    :quiet(quieting) => station == quieting.station
+    :swap(trade) => station == trade.station or station == trade.other_station
+  }
+}
+
+pub spec fn Change.names_job(self, job: Int) -> Bool {
+  self is :swap(trade) and (job == trade.job or job == trade.other_job)
+}
+
+// A change as the user thinks of it, with names in place of positions.
+pub spec type Meaning =
+  | quiet(station: Name?, cut: Cut)
+  | swap(job: Name?, station: Name?, other_job: Name?, other_station: Name?, minutes: Int)
+
+pub spec fn Change.meaning(self, grid: Sheet) -> Meaning {
+  match self {
+    :quiet(quieting) => :quiet(grid.stations.get(quieting.station)?.name, quieting.cut)
+    :swap(trade) => :swap(
+      grid.jobs.get(trade.job)?.name,
+      grid.stations.get(trade.station)?.name,
+      grid.jobs.get(trade.other_job)?.name,
+      grid.stations.get(trade.other_station)?.name,
+      trade.minutes,
+    )
   }
 }
 

@@ -1,4 +1,4 @@
-import ./driver { Driver, delete, down, escape, line_of }
+import ./driver { Driver, delete, down, escape, home, left, line_of, right, up }
 import ./samples { factory, improved_factory }
 import ./study { Study }
 
@@ -16,4 +16,17 @@ test "a change that stops fitting is pointed out" {
   var user = Driver(improved_factory())
   expect user.press("91\r").contains("1 change no longer fits")
   expect user.press("c").contains("Left out: Operator's minutes don't add up to the shift")
+}
+
+test "removing a job or a station drops its changes, and leaves the others as they read" {
+  (to_name, removed): (Text, Str) = each((home, "Operator"), (up + up, "Press"))
+  var user = Driver(Study(factory()), (100, 30))
+  _ = user.press("w" + down + right + right + "\r5\r")  // The operator's press for packing.
+  _ = user.press("w" + down + left + "\r7\r")  // The packer's packing for the fitter's saw.
+  _ = user.press("m2\r\t" + up + up + left)
+
+  expect user.press(to_name + delete).contains("Removed {removed} and 1 change.")
+  screen = user.press("c")
+  expect screen.contains("1. Swap 7 min of Packer's Packing for Fitter's Saw")
+  expect screen.contains("2. Quiet Saw by 2.0 dB") and user.state.study.changes.size == 2
 }

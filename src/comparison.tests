@@ -39,17 +39,17 @@ test "a sheet with no changes can be exported too" {
 
 test "a name can't run as a formula or spill into the next cell" {
   var study = Study(factory())
-  study.sheet.rename_job(0, "=1+1")
-  study.sheet.rename_station(0, "=A1, left")
+  study.rename_job(0, "=1+1")
+  study.rename_station(0, "=A1, left")
   expect csv.rows(to_csv(study), ',')[1][..5] == ["'=1+1", "480", "214.1%", "OVER", "'=A1, left"]
 }
 
 test "nothing is exported while a job doesn't add up or a change doesn't fit" {
   var study = improved_factory()
-  study.sheet.set_level(0, none)
+  study.set_level(0, none)
   expect to_csv(study) fails NotReady { reason: "change 1 no longer fits" }
 
-  study.sheet.set_shift(2, 481)
+  study.set_shift(2, 481)
   expect to_csv(study) fails NotReady { reason: "Fitter's minutes don't add up to the shift" }
   expect to_csv(Study(Sheet.new())) fails NotReady { reason: "there are no jobs" }
 }

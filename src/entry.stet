@@ -3,7 +3,7 @@ import unicode
 import ./change { Cut, Misfit, Quieting, Swap, SwapMinutes }
 import ./cursor { Cell }
 import ./sheet { Minutes, Name, NameTaken, Sheet, Shift }
-import ./sound { Decibels, ExchangeRate, Level, Limit }
+import ./sound { Criteria, Decibels, ExchangeRate, Level, Limit }
 import ./study { Study }
 
 const usual_shift = 8 * 60
@@ -67,12 +67,14 @@ pub fn cell_text(grid: Sheet, cell: Cell) -> Text {
 pub fn Question.answer(self, edit study: Study, typed: Str) {
   trimmed = unicode.trim(typed)
   text: Text = if trimmed.is_empty() { @default_answer(study) } else { trimmed }
+  criteria = study.sheet.criteria
   match self {
-    :cell(cell) => set_cell(edit study.sheet, cell, text)
-    :new_job => study.sheet.add_job(read_name(text), usual_shift)
-    :new_station => study.sheet.add_station(read_name(text), none)
-    :limit => study.sheet.criteria.limit = read_limit(text)
-    :exchange_rate => study.sheet.criteria.exchange_rate = read_exchange_rate(text)
+    :cell(cell) => set_cell(edit study, cell, text)
+    :new_job => study.add_job(read_name(text), usual_shift)
+    :new_station => study.add_station(read_name(text), none)
+    :limit => study.set_criteria(Criteria { ..criteria, limit: read_limit(text) })
+    :exchange_rate =>
+      study.set_criteria(Criteria { ..criteria, exchange_rate: read_exchange_rate(text) })
     :suggested_cut => study.cut = read_cut(text)
     :quiet(station) => study.try_change(:quiet(Quieting { station, cut: read_cut(text) }))
     :swap(longest) => study.try_change(:swap(Swap { ..longest, minutes: read_swap_minutes(text) }))
@@ -85,13 +87,13 @@ pub fn Question.answer(self, edit study: Study, typed: Str) {
   }
 }
 
-fn set_cell(edit grid: Sheet, cell: Cell, text: Str) {
+fn set_cell(edit study: Study, cell: Cell, text: Str) {
   match cell {
-    :station_name(station) => grid.rename_station(station, read_name(text))
-    :level(station) => grid.set_level(station, read_level(text))
-    :job_name(job) => grid.rename_job(job, read_name(text))
-    :shift(job) => grid.set_shift(job, read_shift(text))
-    :minutes(job, station) => grid.set_minutes(job, station, read_minutes(text))
+    :station_name(station) => study.rename_station(station, read_name(text))
+    :level(station) => study.set_level(station, read_level(text))
+    :job_name(job) => study.rename_job(job, read_name(text))
+    :shift(job) => study.set_shift(job, read_shift(text))
+    :minutes(job, station) => study.set_minutes(job, station, read_minutes(text))
   }
 }
 

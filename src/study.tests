@@ -18,11 +18,11 @@ test "changes build on each other, and leave the measurements alone" {
 
 test "a change that no longer fits is left out until it does again" {
   var study = improved_factory()
-  study.sheet.set_level(0, none)
+  study.set_level(0, none)
   expect study.outcome().misfits == [:unmeasured(0), none]
   expect study.outcome().sheet.jobs[1].minutes == [0, 120, 360, 0]
 
-  study.sheet.set_level(0, 100)
+  study.set_level(0, 100)
   expect study.outcome().misfits == [none, none] and study.outcome().sheet.stations[0].level == 94
 }
 
@@ -57,5 +57,15 @@ test "a file that was edited into nonsense is refused" {
   )
   expect Study.from_json(saved.replace(good, bad)) fails json.Error { .. }
   expect Study.from_json(saved.replace("Saw", "press")) fails sheet.NameTaken { .. }
-  expect Study.from_json(saved.replace(`"other_job":1`, `"other_job":3`)) fails StrayChange {}
+}
+
+test "a file with a change to a job or a station that isn't there is refused" {
+  (good, bad) = each(
+    (`"job":0`, `"job":3`),
+    (`"other_job":1`, `"other_job":3`),
+    (`"station":0`, `"station":4`),
+    (`"station":1`, `"station":4`),
+    (`"other_station":2`, `"other_station":4`),
+  )
+  expect Study.from_json(json.encode(improved_factory()).replace(good, bad)) fails StrayChange {}
 }
