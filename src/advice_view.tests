@@ -53,3 +53,21 @@ test "a suggestion is green only if it would leave the job within the limit" {
   _ = user.press(close + down + down + open)
   expect user.words_in(:yellow, "Quiet Saw") == "to ≥18.8%"
 }
+
+test "the list quiets by the cut that was set, as the panel does" {
+  var user = Driver(Study(factory()))
+  expect not user.press("d9\rb").contains("by 5.0 dB")
+  expect line_of(user.press("\r"), "Operator").contains("│ 214.1% 82.9% within")
+  expect user.press("c").contains("1. Quiet Press by 9.0 dB")
+}
+
+test "the list is for the selected job" {
+  var user = Driver(Study(factory()))
+  expect line_of(user.press(down + "d3\rb\r"), "Packer").contains("│ 25.0% 12.5% within")
+}
+
+test "the panel is about the sheet that's shown" {
+  var user = Driver(improved_factory())
+  expect line_of(user.press(""), "│ Quiet") == "│ Quiet Press by 5.0 dB to 111.4% │"
+  expect line_of(user.press("\t"), "│ Quiet") == "│ Quiet Press by 5.0 dB to 32.2% │"
+}

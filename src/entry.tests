@@ -37,6 +37,9 @@ test "what's out of range or would need rounding is refused" {
     (:cell(:shift(0)), "0"),
     (:limit, "49.9"),
     (:exchange_rate, "0"),
+    (:suggested_cut, "0"),
+    (:quiet(0), "-3"),
+    (:swap(Swap { job: 0, station: 0, other_job: 1, other_station: 2, minutes: 90 }), "0"),
     (:new_job, ""),
     (:new_station, "saw"),
   )

@@ -162,3 +162,8 @@ test "a job that doesn't add up has a color of its own" {
   _ = user.press(down + "1\r")
   expect user.words_in(:magenta, "Packer") == "1 min extra"
 }
+
+test "quieting by hand offers the cut that was set" {
+  var user = Driver(Study(factory()))
+  expect user.press("d9\rm\rc").contains("1. Quiet Press by 9.0 dB")
+}
