@@ -1,6 +1,6 @@
 // The changes that can be tried on a sheet.
 import json { Json }
-import ./sheet { Minutes, Name, Sheet }
+import ./sheet { Job, Minutes, Name, Sheet }
 import ./sound { Level }
 
 pub type Cut = Level where it > 0
@@ -67,8 +67,67 @@ pub spec fn Change.meaning(self, grid: Sheet) -> Meaning {
   }
 }
 
+// The tenths of a decibel that this takes off a station's level.
+pub spec fn Change.cut_at(self, station: Int) -> Int {
+  if self is :quiet(quieting) and station == quieting.station { quieting.cut.units } else { 0 }
+}
+
+// The minutes that a job gains at a station, which are negative if it hands them over.
+pub spec fn Change.minutes_gained(self, job: Int, station: Int) -> Int {
+  :swap(trade) = self else return 0
+  if not @names_job(job) or not @names_station(station) { return 0 }
+  if (job == trade.job) == (station == trade.station) { -trade.minutes } else { trade.minutes }
+}
+
+// A station has to be measured and stay at 0 dB(A) or more, and each job in a swap has to add up
+// and have the minutes that it hands over.
+pub spec fn Change.fits(self, grid: Sheet) -> Bool {
+  @is_about(grid) and match self {
+    :quiet(quieting) =>
+      grid.stations[quieting.station].level is some(level) and quieting.cut.units <= level.units
+    :swap(trade) => can_give(grid.jobs[trade.job], trade.station, trade.minutes)
+      and can_give(grid.jobs[trade.other_job], trade.other_station, trade.minutes)
+  }
+}
+
+spec fn can_give(job: Job, station: Int, minutes: Int) -> Bool {
+  job.minutes.sum() == job.shift and minutes <= (job.minutes.get(station) else 0)
+}
+
+// Whether `after` is `before` with this change made, and no other.
+pub spec fn Change.turns(self, before: Sheet, after: Sheet) -> Bool {
+  is_same_factory(before, after)
+    and every station in 0..before.stations.size {
+      if before.stations[station].level is some(level) {
+        after.stations[station].level?.units == level.units - @cut_at(station)
+      }
+    }
+    and every job in 0..before.jobs.size {
+      every station in 0..before.stations.size {
+        after.jobs[job].minutes[station]
+          == before.jobs[job].minutes[station] + @minutes_gained(job, station)
+      }
+    }
+}
+
+// Whether two sheets differ only in their jobs' minutes and their measured stations' levels.
+pub spec fn is_same_factory(before: Sheet, after: Sheet) -> Bool {
+  after.criteria == before.criteria
+    and after.stations.size == before.stations.size
+    and after.jobs.size == before.jobs.size
+    and every at, station in before.stations {
+      after.stations[at].name == station.name
+        and (after.stations[at].level is none) == (station.level is none)
+    }
+    and every at, job in before.jobs {
+      after.jobs[at].name == job.name and after.jobs[at].shift == job.shift
+    }
+}
+
 pub fn Change.apply(self, edit grid: Sheet) {
   require @is_about(grid)
+  claim succeeds == @fits(old grid)
+  claim if succeeds { @turns(old grid, grid) }
   claim if fails { identical(grid, old grid) }
   claim grid.criteria == old grid.criteria
   claim grid.stations.size == old grid.stations.size and grid.jobs.size == old grid.jobs.size
