@@ -212,6 +212,9 @@ pub fn App.list_suggestions(edit self) {
 }
 
 pub fn App.try_suggestion(edit self, chosen: Suggestion) {
+  claim @study.sheet == (old @study).sheet
+  claim @study.changes == (old @study).changes + [chosen.change]
+
   var edited = @study
   edited.try_change(chosen.change) catch _ { panic("a suggestion fits the sheet it was made for") }
   @replace_study(edited)

@@ -154,6 +154,15 @@ pub fn Change.apply(self, edit grid: Sheet) {
   }
 }
 
+// Whether each job and each station has as many minutes in all as it had.
+pub spec fn has_same_work(before: Sheet, after: Sheet) -> Bool {
+  after.jobs.size == before.jobs.size
+    and every at, job in before.jobs { after.jobs[at].minutes.sum() == job.minutes.sum() }
+    and every station in 0..before.stations.size {
+      minutes_worked(after, station) == minutes_worked(before, station)
+    }
+}
+
 spec fn minutes_worked(grid: Sheet, station: Int) -> Int {
   grid.jobs.sum(job => job.minutes.get(station) else 0)
 }

@@ -65,6 +65,8 @@ pub fn cell_text(grid: Sheet, cell: Cell) -> Text {
 }
 
 pub fn Question.answer(self, edit study: Study, typed: Str) {
+  claim if self is :quiet(_) | :swap(_) { identical(study.sheet, (old study).sheet) }
+
   trimmed = unicode.trim(typed)
   text: Text = if trimmed.is_empty() { @default_answer(study) } else { trimmed }
   criteria = study.sheet.criteria

@@ -40,9 +40,90 @@ pub fn Study.from_json(saved: [u8]) -> Study {
 
 pub fn Study.to_json(self) -> Text { json.pretty(json.encode(self)) + "\n" }
 
+// The tenths of a decibel that these changes take off a station, leaving out any that don't fit.
+spec fn total_cut(grid: Sheet, changes: [Change], station: Int) -> Int {
+  decreases (changes.size, 0)
+
+  last = changes.last() else return 0
+  earlier = changes[..changes.size - 1]
+  total_cut(grid, earlier, station)
+    + if fits_after(grid, earlier, last) { last.cut_at(station) } else { 0 }
+}
+
+// The minutes that a job gains at a station by these changes, leaving out any that don't fit.
+spec fn total_gain(grid: Sheet, changes: [Change], job: Int, station: Int) -> Int {
+  decreases (changes.size, 0)
+
+  last = changes.last() else return 0
+  earlier = changes[..changes.size - 1]
+  total_gain(grid, earlier, job, station)
+    + if fits_after(grid, earlier, last) { last.minutes_gained(job, station) } else { 0 }
+}
+
+// Whether the earlier changes leave enough of the level or the minutes for the next one.
+spec fn fits_after(grid: Sheet, earlier: [Change], next: Change) -> Bool {
+  decreases (earlier.size, 2)
+
+  next.is_about(grid) and match next {
+    :quiet(quieting) => grid.stations[quieting.station].level is some(level)
+      and total_cut(grid, earlier, quieting.station) + quieting.cut.units <= level.units
+    :swap(trade) => can_give_after(grid, earlier, trade.job, trade.station, trade.minutes)
+      and can_give_after(grid, earlier, trade.other_job, trade.other_station, trade.minutes)
+  }
+}
+
+spec fn can_give_after(
+  grid: Sheet,
+  earlier: [Change],
+  job: Int,
+  station: Int,
+  minutes: Int,
+) -> Bool {
+  decreases (earlier.size, 1)
+
+  row = grid.jobs.get(job) else return false
+  row.minutes.sum() == row.shift
+    and minutes <= (row.minutes.get(station) else 0) + total_gain(grid, earlier, job, station)
+}
+
+// Whether `after` is `before` with each of the changes that fits, and nothing else.
+spec fn has_changes(before: Sheet, changes: [Change], after: Sheet) -> Bool {
+  change.is_same_factory(before, after)
+    and every station in 0..before.stations.size {
+      if before.stations[station].level is some(level) {
+        after.stations[station].level?.units == level.units - total_cut(before, changes, station)
+      }
+    }
+    and every job in 0..before.jobs.size {
+      every station in 0..before.stations.size {
+        after.jobs[job].minutes[station]
+          == before.jobs[job].minutes[station] + total_gain(before, changes, job, station)
+      }
+    }
+}
+
 pub fn Study.outcome(self) -> Outcome {
+  claim has_changes(@sheet, @changes, result.sheet)
+
+  // No change is left out without a word, and none that's made is said to be left out.
+  claim result.misfits.size == @changes.size
+  claim every at, tried in @changes {
+    (result.misfits[at] is none) == fits_after(@sheet, @changes[..at], tried)
+  }
+
+  claim change.has_same_work(@sheet, result.sheet)
+
   var outcome = Outcome { sheet: @sheet, misfits: [] }
-  for tried in @changes {
+  for done, tried in @changes {
+    invariant has_changes(@sheet, @changes[..done], outcome.sheet)
+    invariant change.has_same_work(@sheet, outcome.sheet)
+    invariant outcome.misfits.size == done
+    invariant every at in 0..done {
+      (outcome.misfits[at] is none) == fits_after(@sheet, @changes[..at], @changes[at])
+    }
+
+    prove tried.fits(outcome.sheet) == fits_after(@sheet, @changes[..done], tried)
+    prove @changes[..done + 1][..done] == @changes[..done]
     tried.apply(edit outcome.sheet) catch misfit {
       outcome.misfits.push(misfit)
       continue
@@ -57,6 +138,7 @@ pub fn Study.outcome(self) -> Outcome {
 // Adds a change after those that are being tried, or fails if it doesn't fit.
 pub fn Study.try_change(edit self, tried: Change) {
   claim identical(@sheet, old @sheet)
+  claim succeeds == fits_after(@sheet, old @changes, tried)
   claim @changes == if succeeds { old @changes + [tried] } else { old @changes }
 
   var after = @outcome().sheet
@@ -66,6 +148,7 @@ pub fn Study.try_change(edit self, tried: Change) {
 
 pub fn Study.drop_change(edit self, at: Size) {
   claim identical(@sheet, old @sheet)
+  claim @changes == (old @changes).without(at)
 
   _ = @changes.remove(at)
 }
