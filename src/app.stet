@@ -204,6 +204,12 @@ fn App.minutes_to_give(edit self, job: Size, station: Size) -> SwapMinutes? {
 fn App.refuse(edit self, misfit: Misfit) { @warn("{misfit.describe(@study.sheet)}.") }
 
 pub fn App.list_suggestions(edit self) {
+  // They're for the sheet that a new change is made to, so what they promise is what she gets.
+  claim if (old @mode) is :browsing and @mode is :suggesting(listed_job, listed) {
+    @cursor.job() == listed_job
+      and listed == advice.for_job(@study.outcome().sheet, listed_job, @study.cut)
+  }
+
   job = @cursor.job() else return @warn("Move to a job's row first.")
   @wants_changes_shown = true
   suggestions = advice.for_job(@shown_sheet(), job, @study.cut)

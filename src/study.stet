@@ -139,6 +139,7 @@ pub fn Study.outcome(self) -> Outcome {
 pub fn Study.try_change(edit self, tried: Change) {
   claim identical(@sheet, old @sheet)
   claim succeeds == fits_after(@sheet, old @changes, tried)
+  claim if succeeds { tried.turns((old self).outcome().sheet, @outcome().sheet) }
   claim @changes == if succeeds { old @changes + [tried] } else { old @changes }
 
   var after = @outcome().sheet
