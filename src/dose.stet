@@ -39,6 +39,15 @@ pub fn of(grid: Sheet, job: Job) -> Dose? {
     }
   }
 
+  // The largest contributor adds something, and more than any station before it.
+  claim if result?.largest is some(largest) {
+    largest < grid.stations.size
+      and task_exposure(grid, job, largest) > 0
+      and every station in 0..largest {
+        task_exposure(grid, job, station) < task_exposure(grid, job, largest)
+      }
+  }
+
   if job.minutes_left() != 0 { return none }
 
   var dose = Dose { exposure: 0, has_unmeasured_task: false, largest: none }, most: Exposure = 0

@@ -66,8 +66,16 @@ pub fn dose_tenths(exposure: Exposure) -> i128 {
   (exposure * 1000 + full_dose - 1) / full_dose
 }
 
+// The percentage of a full dose, rounded up to one decimal place.
+pub spec fn percent_digits(exposure: Int) -> [u8] {
+  tenths = (exposure * 1000).ceil_div(full_dose)
+  signed_decimal(tenths / 10) + ['.'] + signed_decimal(tenths % 10)
+}
+
 // Returns the share of a full dose as a percentage with no sign, such as "87.5".
 pub fn dose_text(exposure: Exposure) -> Text {
+  claim result == percent_digits(exposure)
+
   tenths = dose_tenths(exposure)
   "{tenths / 10}.{tenths % 10}"
 }

@@ -6,11 +6,40 @@ import ./sound
 // `dose` and `largest` are empty if there's none.
 pub data Summary { verdict: Verdict, status: Text, dose: Text, largest: Text }
 
+// Whether the verdict, its word and the dose are true of the job.
+pub spec fn describes(shown: Summary, grid: Sheet, job: Job) -> Bool {
+  if job.minutes.sum() != job.shift {
+    return shown.verdict is :unbalanced and shown.dose.is_empty() and shown.largest.is_empty()
+  }
+
+  exposure = dose.total_exposure(grid, job)
+  is_measured = dose.is_fully_measured(grid, job)
+  is_percent(shown.dose, exposure, not is_measured)
+    and if exposure > sound.full_dose {
+      shown.verdict is :over and shown.status == "OVER"
+    } else if is_measured {
+      shown.verdict is :within and shown.status == "within"
+    } else {
+      shown.verdict is :unmeasured and shown.status == "unmeasured"
+    }
+}
+
+spec fn is_percent(text: Str, exposure: Int, is_lower_bound: Bool) -> Bool {
+  text.bytes
+    == (if is_lower_bound { "≥" } else { "" }).bytes + sound.percent_digits(exposure) + ['%']
+}
+
 pub fn of(grid: Sheet, job: Job) -> Summary {
   require job.minutes.size == grid.stations.size
 
   // The word "within" is only used of a job that's within the limit.
   claim (result.status == "within") == (dose.verdict(dose.of(grid, job)) is :within)
+  claim describes(result, grid, job)
+  claim if dose.of(grid, job)?.largest is some(station) {
+    result.largest == grid.stations[station].name
+  } else {
+    result.largest.is_empty()
+  }
 
   found = dose.of(grid, job)
   verdict = dose.verdict(found)
@@ -31,6 +60,8 @@ fn gap_text(minutes_left: Int) -> Text {
 }
 
 pub fn percent(exposure: sound.Exposure, is_lower_bound: Bool) -> Text {
+  claim is_percent(result, exposure, is_lower_bound)
+
   sign = if is_lower_bound { "≥" } else { "" }
   "{sign}{sound.dose_text(exposure)}%"
 }

@@ -12,3 +12,13 @@ test "minutes that don't add up are shown in place of a dose" {
   grid = sheet_of([("Office", 60)], [("Short", [450]), ("Long", [481])])
   expect words(grid) == ["|30 min short|", "|1 min extra|"]
 }
+
+test "a dose that's over on its measured tasks alone is still a lower bound" {
+  grid = sheet_of([("Press", 94), ("Boiler", none)], [("Some", [90, 390]), ("None", [0, 480])])
+  expect words(grid) == ["≥150.0%|OVER|Press", "≥0.0%|unmeasured|"]
+}
+
+test "a dose that's barely over doesn't read as 100.0%" {
+  grid = sheet_of([("A", 85), ("B", 85.1)], [("At", [480, 0]), ("Over", [479, 1])])
+  expect words(grid) == ["100.0%|within|A", "100.1%|OVER|A"]
+}
