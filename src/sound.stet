@@ -55,6 +55,19 @@ pub fn Criteria.intensity(self, level: Level) -> Intensity {
   if shift >= 0 { factor << shift } else { ((factor - 1) >> -shift) + 1 }
 }
 
+// So a test of every level at the lowest and the highest limit covers all of the limits.
+pub proof fn only_the_excess_counts(
+  one: Criteria,
+  level: Level,
+  other: Criteria,
+  other_level: Level,
+) {
+  require one.exchange_rate == other.exchange_rate
+  require level.units - one.limit.units == other_level.units - other.limit.units
+
+  claim one.intensity(level) == other.intensity(other_level)
+}
+
 // Returns the share of a full dose in tenths of a percent, rounded up.
 pub fn dose_tenths(exposure: Exposure) -> i128 {
   require exposure >= 0
