@@ -8,10 +8,14 @@ import ./summary { Summary }
 pub data NotReady { reason: Text }
 
 // A comparison is read by people who can't see the warnings on the screen, so it has to be whole.
+spec fn is_whole(study: Study) -> Bool {
+  study.sheet.jobs.size > 0
+    and every job in study.sheet.jobs { job.minutes.sum() == job.shift }
+    and study.has_only_changes_that_fit()
+}
+
 pub fn check_ready(study: Study) {
-  claim if succeeds {
-    every job in study.sheet.jobs { job.minutes.sum() == job.shift }
-  }
+  claim succeeds == is_whole(study)
 
   if study.sheet.jobs.is_empty() { fail NotReady { reason: "there are no jobs" } }
   for job in study.sheet.jobs {
@@ -26,9 +30,7 @@ pub fn check_ready(study: Study) {
 }
 
 pub fn to_csv(study: Study) -> Text {
-  claim if succeeds {
-    every job in study.sheet.jobs { job.minutes.sum() == job.shift }
-  }
+  claim succeeds == is_whole(study)
 
   check_ready(study)
   (before, after) = (study.sheet, study.outcome().sheet)
@@ -51,6 +53,14 @@ fn write_table(rows: [List<Text>]) -> Text {
 }
 
 fn dose_rows(before: Sheet, after: Sheet) -> List<List<Text>> {
+  claim result.size == before.jobs.size + 1
+  claim every at, job in before.jobs {
+    result[at + 1].size == 8
+      and result[at + 1][0] == job.name
+      and shows(result[at + 1][2..5], summary.of(before, job))
+      and shows(result[at + 1][5..], summary.of(after, after.jobs[at]))
+  }
+
   titles: List<Text> = ["Job", "Shift (min)"]
   var rows: List<List<Text>> = [titles + result_titles("before") + result_titles("after")]
   for at, job in before.jobs {
@@ -63,6 +73,13 @@ fn dose_rows(before: Sheet, after: Sheet) -> List<List<Text>> {
   }
 
   rows
+}
+
+spec fn shows(cells: [Text], shown: Summary) -> Bool {
+  cells.size == 3
+    and cells[0] == shown.dose
+    and cells[1] == shown.status
+    and cells[2] == shown.largest
 }
 
 fn result_titles(when: Str) -> List<Text> { ["Dose {when}", "Limit {when}", "Largest {when}"] }

@@ -1,4 +1,5 @@
 import ./samples { factory, improved_factory }
+import ./sound { Criteria }
 
 test "the comparison has the results, and all that they were worked out from" {
   expected = """
@@ -52,4 +53,16 @@ test "nothing is exported while a job doesn't add up or a change doesn't fit" {
   study.set_shift(2, 481)
   expect to_csv(study) fails NotReady { reason: "Fitter's minutes don't add up to the shift" }
   expect to_csv(Study(Sheet.new())) fails NotReady { reason: "there are no jobs" }
+}
+
+test "the comparison has the criteria that she chose, and names a later change that doesn't fit" {
+  var study = improved_factory()
+  study.set_criteria(Criteria { limit: 89, exchange_rate: 5 })
+  exported = to_csv(study)
+  expect exported.contains("for 8 h),89.0\r\nIncrease that halves the time (dB),5.0\r\n")
+  expect exported.contains("Operator,480,73.4%,within,Press,36.7%,within,Packing")
+
+  study.set_minutes(0, 1, 119)
+  study.set_minutes(0, 2, 271)
+  expect to_csv(study) fails NotReady { reason: "change 2 no longer fits" }
 }

@@ -72,6 +72,10 @@ spec fn fits_after(grid: Sheet, earlier: [Change], next: Change) -> Bool {
   }
 }
 
+pub spec fn Study.has_only_changes_that_fit(self) -> Bool {
+  every at, tried in @changes { fits_after(@sheet, @changes[..at], tried) }
+}
+
 spec fn can_give_after(
   grid: Sheet,
   earlier: [Change],
