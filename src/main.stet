@@ -55,7 +55,10 @@ fn run(path: Path) -> ui.Ending {
   file = sheet_file.load(path)
   var state = State { app: App.new(file.saved), file }
   ending = run_on_screen(path, edit state)
-  state.file.save(path, state.app.study) catch problem {
+  {
+    state.file.save(path, state.app.study)
+    state.file.check_still_there(path)
+  } catch problem {
     Console.print(state.app.study.to_json())
     fail Problem { message: "can't save the sheet, so it's printed above: {problem.message}" }
   }

@@ -109,3 +109,16 @@ test "an export that fails says so" {
   run_on_factory(each("e\r", "e../up\r"))
   expect Stdout.out.contains("Can't export") and not Stdout.out.contains("Exported")
 }
+
+test "the last edit is saved even if the terminal can't be put back" {
+  run_as_written()
+  Stdin.after(1s, "sPress\r94\rq")
+  _ = tasks.map([true, false], is_program => {
+    if is_program { return main() }
+    _ = tasks.sleep(500ms)
+    Terminal.set_input_mode.answer_next(:failed(:other))
+    0
+  })
+
+  expect saved_stations() == ["Press"]
+}

@@ -44,10 +44,7 @@ pub fn SheetFile.save(edit self, path: Path, study: Study) {
   contents = Frozen.of(study.to_json().into_bytes())
   io.update(path, wait: max_wait, f: found => {
     if found is some(held) {
-      if not @own_contents.any(own => own.value == held) {
-        fail Problem { message: "another program has changed the file" }
-      }
-
+      @check_is_own(held)
       @own_contents = [Frozen.of(copy held), contents]
     } else {
       @own_contents = [contents]
@@ -59,4 +56,18 @@ pub fn SheetFile.save(edit self, path: Path, study: Study) {
   }
 
   self = SheetFile { saved: study, own_contents: [contents] }
+}
+
+// Fails if the file no longer holds what was read from it or saved to it. A save finds that out
+// too, but only if there's been another edit.
+pub fn SheetFile.check_still_there(self, path: Path) {
+  if @own_contents.is_empty() { return }
+  held = io.read(path) catch e { fail Problem { message: "{e}" } }
+  @check_is_own(held)
+}
+
+fn SheetFile.check_is_own(self, held: [u8]) {
+  if not @own_contents.any(own => own.value == held) {
+    fail Problem { message: "another program has changed the file" }
+  }
 }

@@ -1,0 +1,99 @@
+// Runs the program on a simulated machine, where things happen to it and to its file.
+import extra/tui
+import server/scenarios {
+  HostProcess, becomes_true, main_host, read_file, start_command, write_file,
+}
+import ./main as program
+
+fn screen(running: HostProcess) -> Text {
+  var pane = tui.Pane.new(80, 24, 0)
+  _ = pane.push(running.terminal_output().bytes)
+  pane.frame(0).text()
+}
+
+// Types the keys, and waits for the screen to show the text.
+fn press(running: HostProcess, keys: Str, expected: Str) {
+  running.type_text(keys)
+  expect becomes_true(1s, () => screen(running).contains(expected))
+}
+
+fn start() -> HostProcess {
+  running = start_command("sheet.json", has_terminal: true)
+  expect becomes_true(1s, () => screen(running).contains("dose sheet"))
+  running
+}
+
+fn is_saved(name: Str) -> Bool { (read_file("sheet.json") else "").contains(name) }
+
+fn has_printed(running: HostProcess, name: Str) -> Bool {
+  running.terminal_output().contains("\"name\": \"{name}\"")
+}
+
+test "each edit and each undo is saved without waiting for a quit" with scenarios {
+  scenarios.run(program.main, autostart: false, () => {
+    running = start()
+    running.type_text("jWelder\r")
+    expect becomes_true(1s, () => is_saved("Welder"))
+    running.type_text("jDriver\r")
+    expect becomes_true(1s, () => is_saved("Driver"))
+    running.type_text("u")
+    expect becomes_true(1s, () => not is_saved("Driver"))
+
+    running.signal(:kill)
+    expect screen(start()).contains("Welder")
+  })
+}
+
+test "NOT SAVED stays up until the disk has room, and then the edit is saved" with scenarios {
+  scenarios.run(program.main, autostart: false, () => {
+    running = start()
+    main_host().edit_disk(disk => disk.free_bytes = 0)
+    press(running, "jWelder\r", "NOT SAVED")
+    press(running, "\t", "No changes")
+    expect screen(running).contains("NOT SAVED")
+
+    main_host().edit_disk(disk => disk.free_bytes = 1_000_000)
+    expect becomes_true(1s, () => is_saved("Welder") and not screen(running).contains("NOT SAVED"))
+  })
+}
+
+test "the last edit is saved if the terminal goes away" with scenarios {
+  scenarios.run(program.main, autostart: false, () => {
+    running = start()
+    press(running, "jWelder", "Welder")
+    is_output = each(false, true)
+    if is_output { running.close_output() }
+    running.type_text("\r")
+    running.close_input()
+    expect running.wait_for_exit(10s) is not none and is_saved("Welder")
+  })
+}
+
+test "work that another program has overwritten is printed at the end" with scenarios {
+  scenarios.run(program.main, autostart: false, () => {
+    running = start()
+    running.type_text("jWelder\r")
+    expect becomes_true(1s, () => is_saved("Welder"))
+    write_file("sheet.json", "last week's backup")
+
+    if each(false, true) {
+      press(running, "jDriver\r", "another program has changed the file")
+    }
+
+    running.type_text("q")
+    expect running.wait_for_exit(5s) == 1 and has_printed(running, "Welder")
+    expect read_file("sheet.json") == "last week's backup"
+  })
+}
+
+test "work whose file has been removed is printed at the end" with scenarios {
+  scenarios.run(program.main, autostart: false, () => {
+    running = start()
+    running.type_text("jWelder\r")
+    expect becomes_true(1s, () => is_saved("Welder"))
+    main_host().edit_disk(disk => _ = disk.files.swap_remove("sheet.json"))
+
+    running.type_text("q")
+    expect running.wait_for_exit(5s) == 1 and has_printed(running, "Welder")
+  })
+}
