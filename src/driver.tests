@@ -20,7 +20,7 @@ pub fn Driver.new(take study: Study, size: (Int, Int) = (80, 24)) -> Driver {
   Driver { state: App.new(study), session: ui.Session.new(size) }
 }
 
-fn Driver.frame(edit self) -> Frame {
+pub fn Driver.frame(edit self) -> Frame {
   @session.render((edit provider) => with ui.View = edit provider {
     view.show(edit @state, _ => :written)
   })
