@@ -71,3 +71,8 @@ test "the panel is about the sheet that's shown" {
   expect line_of(user.press(""), "│ Quiet") == "│ Quiet Press by 5.0 dB to 111.4% │"
   expect line_of(user.press("\t"), "│ Quiet") == "│ Quiet Press by 5.0 dB to 32.2% │"
 }
+
+test "it only asks for the stations that the job visits to be measured" {
+  var user = Driver(Study(factory()))
+  expect user.press("sLathe\r\r" + down + down + down).contains("Measure Boiler.")
+}

@@ -30,3 +30,9 @@ test "removing a job or a station drops its changes, and leaves the others as th
   expect screen.contains("1. Swap 7 min of Packer's Packing for Fitter's Saw")
   expect screen.contains("2. Quiet Saw by 2.0 dB") and user.state.study.changes.size == 2
 }
+
+test "the change that's dropped is the one that's selected" {
+  var user = Driver(improved_factory())
+  expect user.press("c" + delete).contains("1. Swap 120 min")
+  expect user.state.study.changes == improved_factory().changes[1..]
+}

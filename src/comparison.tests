@@ -66,3 +66,10 @@ test "the comparison has the criteria that she chose, and names a later change t
   study.set_minutes(0, 2, 271)
   expect to_csv(study) fails NotReady { reason: "change 2 no longer fits" }
 }
+
+test "a long shift is exported as it is, and gets no larger allowance" {
+  var study = Study(factory())
+  study.set_shift(1, 720)
+  study.set_minutes(1, 2, 720)
+  expect to_csv(study).contains("Packer,720,37.5%,within")
+}

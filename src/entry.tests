@@ -21,6 +21,10 @@ test "a blank level is unmeasured, which isn't 0 dB(A)" {
   expect answered(:cell(:level(0)), "0").sheet.stations[0].level == 0
 }
 
+test "blank minutes are none" {
+  expect answered(:cell(:minutes(0, 0)), "").sheet.jobs[0].minutes == [0, 120, 270, 0]
+}
+
 test "a blank keeps the criteria" {
   expect answered(each(:limit, :exchange_rate), "") == Study(factory())
 }

@@ -97,10 +97,15 @@ test "the comparison is exported under the usual name, or one that's typed" {
   expect Fs.files["comparison.csv"] == expected and Fs.files["plan b.csv"] == expected
 }
 
+test "a name that ends in .CSV is kept as it is" {
+  run_on_factory("ePLAN.CSV\r")
+  expect Fs.files.has("PLAN.CSV")
+}
+
 test "an export replaces a file only after a y" {
   Fs.files["comparison.csv"] = copy "last year's".bytes
   key = each("y", "n", "\r")
-  run_on_factory("e\r{key}")
+  run_on_factory("e{each("", "comparison", "comparison.csv")}\r{key}")
   expect (Fs.files["comparison.csv"] == "last year's") == (key != "y")
 }
 

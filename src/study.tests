@@ -57,6 +57,7 @@ test "a file that was edited into nonsense is refused" {
   )
   expect Study.from_json(saved.replace(good, bad)) fails json.Error { .. }
   expect Study.from_json(saved.replace("Saw", "press")) fails sheet.NameTaken { .. }
+  expect Study.from_json(saved.replace("Fitter", "packer")) fails sheet.NameTaken { .. }
 }
 
 test "a file with a change to a job or a station that isn't there is refused" {

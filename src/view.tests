@@ -1,3 +1,4 @@
+import ./change { Quieting }
 import ./driver { Driver, delete, down, end, escape, home, left, line_of, right, up }
 import ./samples { factory, improved_factory }
 import ./sheet { Sheet }
@@ -46,6 +47,29 @@ test "a dose is shown whole or not at all, in a window of any size" {
   var user = Driver(Study(factory()), (each(0..70), each(0, 3, 24)))
   row = user.press("").lines().first_where(line => line.contains("│ 2"))
   expect row is none or (row else "").contains("214.1% OVER")
+}
+
+test "so are the Before and After doses, and the word beside them" {
+  var user = Driver(improved_factory(), (each(0..80), 24))
+  for line in user.press("\t").lines() {
+    if line.contains(" Fitter ") { expect line.contains("≥62.5% ≥62.5% unmeasured") }
+  }
+}
+
+test "a suggestion's dose is whole, or in a window too narrow for it, marked as cut short" {
+  columns = each(11..80)
+  var user = Driver(improved_factory(), (columns, 40))
+  row = user.press("\t").lines().first_where(line => line.contains("to 3")) else ""
+  expect row.ends_with(if columns >= 14 { "to 32.2% │" } else { "… │" })
+}
+
+test "Before and After are under their own headings, and in their own row after a scroll" {
+  var study = Study(large_sheet())
+  study.try_change(:quiet(Quieting { station: 29, cut: 3 }))
+  var user = Driver(study)
+  screen = user.press("\t" + "\x1b[6~".repeat(5))
+  expect line_of(screen, "Job").contains("│ Before After Limit")
+  expect line_of(screen, "J50").ends_with("│ 100.0% 50.0% within S30")
 }
 
 test "a sheet is typed in from nothing" {
@@ -166,4 +190,21 @@ test "a job that doesn't add up has a color of its own" {
 test "quieting by hand offers the cut that was set" {
   var user = Driver(Study(factory()))
   expect user.press("d9\rm\rc").contains("1. Quiet Press by 9.0 dB")
+}
+
+test "a swap is offered the minutes that the earlier changes leave" {
+  var user = Driver(improved_factory())
+  expect user.press(right + "w").contains("Operator has too few minutes at Saw.")
+  expect user.press(down + "w" + down + right + "\r").contains("Minutes to swap, up to 120")
+}
+
+test "opening a cell and accepting it changes nothing, and leaves nothing to undo" {
+  var user = Driver(Study(factory()))
+  _ = user.press(left + "600\r")
+  edited = user.state.study
+  _ = user.press(each("", left, home, up, up + up, up + end) + "\r\r")
+  expect user.state.study == edited and user.state.mode is :browsing
+
+  _ = user.press("u")
+  expect user.state.study == Study(factory())
 }
