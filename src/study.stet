@@ -126,8 +126,8 @@ pub fn Study.outcome(self) -> Outcome {
       (outcome.misfits[at] is none) == fits_after(@sheet, @changes[..at], @changes[at])
     }
 
+    // Fitting the sheet so far is the same as fitting after the earlier changes.
     prove tried.fits(outcome.sheet) == fits_after(@sheet, @changes[..done], tried)
-    prove @changes[..done + 1][..done] == @changes[..done]
     tried.apply(edit outcome.sheet) catch misfit {
       outcome.misfits.push(misfit)
       continue
