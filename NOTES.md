@@ -24,6 +24,7 @@
 - Quieting lowers one station's level for every job, and no other station's. An unmeasured station can't be quieted.
 - A swap trades equal minutes. One made by hand may put a job over the limit or onto an unmeasured task, and its row then says so.
 - A suggested swap is between measured stations, with a colleague who is within the limit and has a lower dose. It's as long as best evens out their two doses, short of taking the colleague over. Each colleague's best swap is listed.
+- The panel suggests changes for the sheet that's shown. The list that `b` opens is always for the sheet with its changes.
 - Changes apply in order, and each new one builds on the others. They're saved with the sheet. Cells can only be edited on the sheet as measured.
 - A change that stops fitting after an edit is left out, with a warning, and nothing is exported until it fits or is dropped. Removing a job or a station drops the changes that name it.
 - Undo goes back as far as the start of this run.

@@ -43,12 +43,31 @@ The time allowed at a level is 480 minutes ÷ 2^((level − limit) ÷ halving). 
 | `u`, `?`, `q` | Undo, help, quit |
 
 ## What's proved
-- A dose is the sum of each task's minutes times what a minute at its level counts for, and no measured task adds more than the largest contributor. That a minute counts for what the formula says is only tested, at every level and halving, for three limits.
-- A job has a dose just when its minutes add up exactly to its shift, and no comparison is made while any job's don't.
-- A job's result says "within" just when its minutes add up, all of its tasks are measured, and its dose is at most 100%. Drawing that result in the right row is only tested.
-- A dose is rounded up to the next 0.1%, and the rounded number is above 100% just when the true one is.
-- Adding or dropping a change leaves the measurements alone. No change alters a shift, a job's total minutes or the total minutes worked at a station, or gives an unmeasured station a level. That it makes the change that was asked for is only tested.
-- The length chosen for a suggested swap keeps the colleague's dose within the limit. The search that supplies its numbers is only tested, against trying every swap.
+Each proof is about calls that return, and stops before the screen and the files.
+
+**Doses**
+- A dose is the sum of each task's minutes times what a minute at its level counts for. Its largest contributor is the measured task that adds most, and the first in a tie. That a minute counts for what the formula says is only tested, at every level and halving for three limits, which is proved to cover the other limits.
+- A job has a dose just when its minutes add up exactly to its shift.
+- A job's result says "within" just when its minutes add up, all of its tasks are measured, and its dose is at most 100%. Its dose is rounded up to the next 0.1%, is above 100.0% just when the true one is, and has a `≥` just when a task is unmeasured. Of the verdicts, only "within" is green. Drawing each result in its own row, column and color is only tested.
+
+**Changes**
+- Quieting takes just its decibels off its station, a swap trades just its minutes between its two jobs, and nothing else changes. A change is refused just when it doesn't fit. Building the change from what's typed, and describing it, are only tested.
+- The sheet behind the After figures is the measured one with each change that fits made in order, and every other change is marked as left out. Showing the warning and its reason is only tested.
+- Adding or dropping a change leaves the measurements alone. No change alters a shift, a job's total minutes or the total minutes worked at a station, or gives an unmeasured station a level.
+- A change never names a job or a station that isn't there. Removing one drops just the changes that name it, and after a removal or an addition the others name what they did. That names are distinct is checked as they're typed or read.
+
+**Suggestions**
+- Each one can be made to the sheet that it's for, and takes just its saving off the job's dose. It gives nobody an unmeasured task, and gives a colleague more noise only if they're then within the limit. Drawing the dose that it promises is only tested.
+- They're in order of saving, and every station whose quieting would help is there. The list that `b` opens is for the selected job, the cut that was set and the sheet with its changes. That the best swap with each colleague is found is only tested, against trying every swap on small sheets.
+
+**The export**
+- A comparison is made just when there's a job, every job adds up and every change fits.
+- Each row of its first table has its job's results on the two sheets that it's given. That those are the measured and the changed sheet, the other tables and the CSV's quoting are only tested.
+- It never replaces a file that was found to be the sheet's own, and replaces another only when told that it may. That only a `y` tells it so is only tested.
 
 ## What's only tested
-The screen and the keys, the savings that suggestions promise, the export's contents, and saving, including full disks, power cuts and two copies editing one file. The ranges of numbers are checked as they're typed or read from the file.
+- The screen, its colors and the keys. Under random keys, every dose that's drawn is compared with the handbook's formula, and undo has to get back to the start.
+- Saving, including full disks, power cuts, a kill, a lost terminal, two copies editing one file, and another program overwriting or removing it.
+
+## What's checked as it runs
+The ranges of numbers and the names are checked as they're typed or read from the file. A file is also refused if its rows don't match its stations, or a change names a job or a station that isn't there.
