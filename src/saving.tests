@@ -97,3 +97,15 @@ test "work whose file has been removed is printed at the end" with scenarios {
     expect running.wait_for_exit(5s) == 1 and has_printed(running, "Welder")
   })
 }
+
+test "the screen says when the file has been overwritten, without waiting for an edit"
+    with scenarios {
+  scenarios.run(program.main, autostart: false, () => {
+    running = start()
+    running.type_text("jWelder\r")
+    expect becomes_true(1s, () => is_saved("Welder"))
+
+    write_file("sheet.json", "last week's backup")
+    expect becomes_true(5s, () => screen(running).contains("NOT SAVED: another program"))
+  })
+}
