@@ -4,6 +4,8 @@ import server/scenarios {
   HostProcess, becomes_true, main_host, read_file, start_command, write_file,
 }
 import ./main as program
+import ./sheet { Sheet }
+import ./study { Study }
 
 fn screen(running: HostProcess) -> Text {
   var pane = tui.Pane.new(80, 24, 0)
@@ -107,5 +109,46 @@ test "the screen says when the file has been overwritten, without waiting for an
 
     write_file("sheet.json", "last week's backup")
     expect becomes_true(5s, () => screen(running).contains("NOT SAVED: another program"))
+  })
+}
+
+type Event = add_job | undo | overwrite | remove | put_back | fill_disk | free_disk
+
+fn study_with_jobs(count: Int) -> Text {
+  var study = Study(Sheet.new())
+  for job in 0..count { study.add_job("Job {job}", 480) }
+  study.to_json()
+}
+
+test "whatever happens, the screen soon says NOT SAVED just when the file lacks her sheet" (
+  events: [Event; 6],
+) with scenarios {
+  set_time_limit(120s)
+  scenarios.run(program.main, autostart: false, () => {
+    var jobs = 0, last_saved = study_with_jobs(0)
+    write_file("sheet.json", last_saved)
+    running = start()
+    for event in events {
+      match event {
+        :add_job => {
+          running.type_text("jJob {jobs}\r")
+          jobs += 1
+        }
+        :undo => {
+          running.type_text("u")
+          jobs = max(jobs - 1, 0)
+        }
+        :overwrite => write_file("sheet.json", "last week's backup")
+        :remove => main_host().edit_disk(disk => _ = disk.files.swap_remove("sheet.json"))
+        :put_back => write_file("sheet.json", last_saved)
+        :fill_disk => main_host().edit_disk(disk => disk.free_bytes = 0)
+        :free_disk => main_host().edit_disk(disk => disk.free_bytes = 1_000_000)
+      }
+
+      scenarios.wait(3s)
+      is_in_file = read_file("sheet.json") == study_with_jobs(jobs)
+      expect screen(running).contains("NOT SAVED") == not is_in_file
+      if is_in_file { last_saved = study_with_jobs(jobs) }
+    }
   })
 }
