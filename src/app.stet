@@ -31,7 +31,7 @@ pub type App {
   // The position in a dialog's list.
   pub selected: Size = 0,
   pub notice: Notice? = none,
-  // Why the latest edits aren't in the file, until they are.
+  // Why the file doesn't hold the study, until it does.
   pub save_problem: Text? = none,
   wants_changes_shown: Bool = false,
   past: List<Frozen<Study>> = [],

@@ -21,11 +21,20 @@ Options is cli.Cli { file as "FILE" }
 const time_to_stop = 5s
 const save_delay = 250ms
 
+// How often the file is looked at when there's nothing to save.
+const check_interval = 2s
+
 type State { app: App, file: SheetFile }
 
 // After a failure, the user can go on working while the save is tried again.
 fn autosave(path: Path, edit state: State) {
-  if not state.file.is_current(state.app.study) and ui.every("save", save_delay) {
+  is_due = if state.file.is_current(state.app.study) {
+    ui.every("check", check_interval)
+  } else {
+    ui.every("save", save_delay)
+  }
+
+  if is_due {
     state.app.save_problem = none
     state.file.save(path, state.app.study) catch problem {
       state.app.save_problem = problem.message
@@ -55,10 +64,7 @@ fn run(path: Path) -> ui.Ending {
   file = sheet_file.load(path)
   var state = State { app: App.new(file.saved), file }
   ending = run_on_screen(path, edit state)
-  {
-    state.file.save(path, state.app.study)
-    state.file.check_still_there(path)
-  } catch problem {
+  state.file.save(path, state.app.study) catch problem {
     Console.print(state.app.study.to_json())
     fail Problem { message: "can't save the sheet, so it's printed above: {problem.message}" }
   }

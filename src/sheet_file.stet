@@ -37,8 +37,9 @@ pub fn SheetFile.is_current(self, study: Study) -> Bool {
   @saved == study and not @has_unfinished_save
 }
 
+// Writes the study if it has been edited, and otherwise checks that the file still holds it.
 pub fn SheetFile.save(edit self, path: Path, study: Study) {
-  if @is_current(study) { return }
+  if @is_current(study) { return @check_still_there(path) }
 
   @has_unfinished_save = true
   contents = Frozen.of(study.to_json().into_bytes())
@@ -58,9 +59,8 @@ pub fn SheetFile.save(edit self, path: Path, study: Study) {
   self = SheetFile { saved: study, own_contents: [contents] }
 }
 
-// Fails if the file no longer holds what was read from it or saved to it. A save finds that out
-// too, but only if there's been another edit.
-pub fn SheetFile.check_still_there(self, path: Path) {
+// Fails if the file no longer holds what was read from it or saved to it.
+fn SheetFile.check_still_there(self, path: Path) {
   if @own_contents.is_empty() { return }
   held = io.read(path) catch e { fail Problem { message: "{e}" } }
   @check_is_own(held)
