@@ -52,3 +52,15 @@ test "a power cut leaves the old sheet or the new one, and the new one if it was
   expect found == improved_factory()
     or (found == Study(factory()) and not file.is_current(improved_factory()))
 }
+
+test "a file that comes back as it was is saved to, though a save failed while it was gone" {
+  var file = file_with_factory()
+  io.rename("sheet.json", "aside.json")
+  Fs.free_bytes = 0
+  expect file.save("sheet.json", improved_factory()) fails Problem { .. }
+
+  Fs.free_bytes = 1_000_000
+  io.rename("aside.json", "sheet.json")
+  file.save("sheet.json", improved_factory())
+  expect load("sheet.json").saved == improved_factory()
+}
