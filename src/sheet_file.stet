@@ -12,7 +12,7 @@ pub type SheetFile {
   pub readonly saved: Study,
   has_unfinished_save: Bool = false,
   // What the file may hold if nobody else has written to it. A save that fails may still have
-  // replaced the file, so there can be two.
+  // replaced the file, and a file that's missing may come back, so there can be several.
   own_contents: List<Frozen<List<u8>>>,
 }
 
@@ -48,7 +48,7 @@ pub fn SheetFile.save(edit self, path: Path, study: Study) {
       @check_is_own(held)
       @own_contents = [Frozen.of(copy held), contents]
     } else {
-      @own_contents = [contents]
+      @own_contents.push_unique(contents)
     }
 
     copy contents.value
