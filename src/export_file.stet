@@ -12,6 +12,8 @@ pub fn write(request: Request, sheet_path: Path) -> Result {
   // Nothing is replaced unless the user has agreed, and the sheet itself never is.
   claim if not request.may_replace { io.save never called }
   claim before io.save(path, _, _) { io.is_same_file(path, sheet_path) returned false }
+  claim before io.save_new(path, _, _) { io.is_same_file(path, sheet_path) returned false }
+  claim never uses files except [files.read, io.save, io.save_new]
 
   if request.name.has('/') {
     return :failed("type just a name, since it goes in the current folder")
