@@ -4,6 +4,7 @@ import system { FakeDisk, FakeEnv, FakeLog, FakeStdin, FakeStdout }
 import tasks
 import unix { FakeTerminal }
 import ./comparison
+import ./driver { home }
 import ./samples { improved_factory }
 import ./study { Study }
 
@@ -126,4 +127,14 @@ test "the last edit is saved even if the terminal can't be put back" {
   })
 
   expect saved_stations() == ["Press"]
+}
+
+fn saved_study() -> Study { Study.from_json(Fs.files["factory.json"]) }
+
+// A terminal sends Alt and a key as Esc and that key.
+const alt = "\x1b"
+
+test "Alt-Backspace in a job's name doesn't remove the job" {
+  run_on_factory("{home}\r{alt}\x7f")
+  expect saved_study() == improved_factory()
 }
