@@ -138,3 +138,15 @@ test "Alt-Backspace in a job's name doesn't remove the job" {
   run_on_factory("{home}\r{alt}\x7f")
   expect saved_study() == improved_factory()
 }
+
+test "no key that's pressed with Alt closes a question or runs a command" {
+  // Esc and [ or O begin the codes of other keys, such as the arrows.
+  key = Char(u8(each(0x20..=0x7f)))
+  if key is '[' | 'O' { return }
+
+  // The question is still open if what's typed after clearing it becomes the job's name.
+  run_on_factory("{home}\r{alt}{key}\x05\x15Welder\r")
+  var expected = improved_factory()
+  expected.rename_job(0, "Welder")
+  expect saved_study() == expected
+}
