@@ -26,7 +26,7 @@ pub fn Driver.frame(edit self) -> Frame {
   })
 }
 
-// Types the keys, and returns the text on the screen.
+// Types the keys one at a time, so an Esc is never Alt, and returns the text on the screen.
 pub fn Driver.press(edit self, keys: Str) -> Text {
   @session.send_keys(keys, uses_alt: false)
   @frame().text()

@@ -4,7 +4,7 @@ import system { FakeDisk, FakeEnv, FakeLog, FakeStdin, FakeStdout }
 import tasks
 import unix { FakeTerminal }
 import ./comparison
-import ./driver { home }
+import ./driver { escape, home }
 import ./samples { improved_factory }
 import ./study { Study }
 
@@ -132,7 +132,7 @@ test "the last edit is saved even if the terminal can't be put back" {
 fn saved_study() -> Study { Study.from_json(Fs.files["factory.json"]) }
 
 // A terminal sends Alt and a key as Esc and that key.
-const alt = "\x1b"
+const alt = escape
 
 test "Alt-Backspace in a job's name doesn't remove the job" {
   run_on_factory("{home}\r{alt}\x7f")
@@ -149,4 +149,10 @@ test "no key that's pressed with Alt closes a question or runs a command" {
   var expected = improved_factory()
   expected.rename_job(0, "Welder")
   expect saved_study() == expected
+}
+
+test "Esc by itself still closes a question" {
+  Stdin.after(1500ms, "u")
+  run_on_factory("jWelder\rjDriver{escape}")
+  expect saved_study() == improved_factory()
 }
