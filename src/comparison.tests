@@ -73,3 +73,9 @@ test "a long shift is exported as it is, and gets no larger allowance" {
   study.set_minutes(1, 2, 720)
   expect to_csv(study).contains("Packer,720,37.5%,within")
 }
+
+test "a station called 3-1 isn't turned into a date where it's the largest contributor" {
+  var study = Study(factory())
+  study.rename_station(0, "3-1")
+  expect csv.rows(to_csv(study), ',')[1][4] == "'3-1"
+}
