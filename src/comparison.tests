@@ -1,4 +1,5 @@
 import ./samples { factory, improved_factory }
+import ./sheet { Name }
 import ./sound { Criteria }
 
 test "the comparison has the results, and all that they were worked out from" {
@@ -78,4 +79,14 @@ test "a station called 3-1 isn't turned into a date where it's the largest contr
   var study = Study(factory())
   study.rename_station(0, "3-1")
   expect csv.rows(to_csv(study), ',')[1][4] == "'3-1"
+}
+
+test "wherever a name is exported, it's marked if a spreadsheet would change it" {
+  odd: Name = each("3-1", "007", "1E3", "1/2", "true")
+  var study = improved_factory()
+  at = each(0..3)
+  if each(false, true) { study.rename_job(at, odd) } else { study.rename_station(at, odd) }
+
+  cells = csv.rows(to_csv(study), ',').flat_map(row => row)
+  expect cells.has("'{odd}") and not cells.has(odd)
 }
