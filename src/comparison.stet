@@ -35,19 +35,23 @@ pub fn to_csv(study: Study) -> Text {
   check_ready(study)
   (before, after) = (study.sheet, study.outcome().sheet)
   tables = [
-    dose_rows(before, after),
-    criteria_rows(before),
-    change_rows(study),
-    level_rows(before, after),
-    minute_rows(before, after),
+    write_table(dose_rows(before, after), name_columns: [0, 4, 7]),
+    write_table(criteria_rows(before), name_columns: []),
+    write_table(change_rows(study), name_columns: []),
+    write_table(level_rows(before, after), name_columns: [0]),
+    write_table(minute_rows(before, after), name_columns: [0, 1]),
   ]
 
   // Excel needs the byte-order mark to read UTF-8.
-  "\u{feff}{tables.map(rows => write_table(rows)).join("\r\n")}"
+  "\u{feff}{tables.join("\r\n")}"
 }
 
-fn write_table(rows: [List<Text>]) -> Text {
-  var writer = csv.Writer.for_people(',', [:words])
+// A name such as 3-1 or 007 gets a mark, or a spreadsheet would turn it into a date or a number.
+fn write_table(rows: [List<Text>], name_columns: [Int]) -> Text {
+  var formats = List.filled(rows[0].size, csv.ColumnFormat.general)
+  for column in name_columns { formats[column] = :words }
+
+  var writer = csv.Writer.for_people(',', formats)
   for row in rows { writer.write_row(row) }
   writer.take_text()
 }
