@@ -1,6 +1,6 @@
 import ./change { Quieting }
 import ./driver { Driver, delete, down, end, escape, home, left, line_of, right, up }
-import ./samples { factory, improved_factory }
+import ./samples { factory, improved_factory, sheet_of }
 import ./sheet { Sheet }
 import ./study { Study }
 
@@ -207,4 +207,28 @@ test "opening a cell and accepting it changes nothing, and leaves nothing to und
 
   _ = user.press("u")
   expect user.state.study == Study(factory())
+}
+
+fn two_stations(quiet: Str, loud: Str) -> Study {
+  Study(sheet_of([(quiet, 80), (loud, 95)], [("Operator", [240, 240])]))
+}
+
+test "the window's edge doesn't turn the largest contributor into another station" {
+  var user = Driver(two_stations("Line 1", "Line 12"), (44, 24))
+  expect line_of(user.press(""), "Operator").ends_with("OVER Line …")
+}
+
+test "the largest contributor's name is whole if there's room for it" {
+  var user = Driver(two_stations("Assembly line north", "Assembly line south"))
+  expect line_of(user.press(""), "Operator").ends_with("OVER Assembly line south")
+}
+
+test "a suggestion of 174.5% doesn't read as 17" {
+  var user = Driver(two_stations("Line 1", "Line 12"), (12, 24))
+  expect not user.press("").contains("to 17…")
+}
+
+test "a long question leaves room for its answer" {
+  var user = Driver(Study(factory()), (45, 24))
+  expect line_of(user.press("h4.5"), "Increase").ends_with("4.5")
 }
