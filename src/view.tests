@@ -56,11 +56,11 @@ test "so are the Before and After doses, and the word beside them" {
   }
 }
 
-test "a suggestion's dose is whole, or in a window too narrow for it, marked as cut short" {
-  columns = each(11..80)
+test "a suggestion's dose is whole, or in a window too narrow for it, left out" {
+  columns = each(0..80)
   var user = Driver(improved_factory(), (columns, 40))
-  row = user.press("\t").lines().first_where(line => line.contains("to 3")) else ""
-  expect row.ends_with(if columns >= 14 { "to 32.2% │" } else { "… │" })
+  row = user.press("\t").lines().first_where(line => line.contains("to 3"))
+  expect if columns >= 14 { (row else "").ends_with("to 32.2% │") } else { row is none }
 }
 
 test "Before and After are under their own headings, and in their own row after a scroll" {
@@ -231,4 +231,28 @@ test "a suggestion of 174.5% doesn't read as 17" {
 test "a long question leaves room for its answer" {
   var user = Driver(Study(factory()), (45, 24))
   expect line_of(user.press("h4.5"), "Increase").ends_with("4.5")
+}
+
+test "at any width, each word in the grid is whole or marked as cut" {
+  var study = Study(large_sheet())
+  study.rename_station(29, each("S30", "S3000000000000000000"))
+  study.try_change(:quiet(Quieting { station: 29, cut: 3 }))
+  keys = "\x1b[6~".repeat(5) + each("", "\t")
+  var wide = Driver(study, (400, 24)), user = Driver(study, (each(0..100), 24))
+  whole = Set.of((wide.press(keys) + " stations 30 The window is too small.").words().list())
+
+  for line in user.press(keys).lines().first_items(15) {
+    for word in line.words() {
+      is_rule_or_range = word.contains("─") or word.contains("–")
+      expect whole.has(word) or word.ends_with("…") or is_rule_or_range
+    }
+  }
+}
+
+test "what's typed can be seen, whatever the question, in any window that shows the grid" {
+  var study = Study(factory())
+  study.rename_job(0, "Hydraulic press operator on the night shift, at weekends")
+  var user = Driver(study, (each(30..90), 24))
+  keys = each("\r\x15", left + "\r\x15", up + "\r\x15", "s", "j", "l", "h", "d", "m", "e")
+  expect user.press("{keys}123.4").contains("123.4")
 }
