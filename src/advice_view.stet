@@ -59,13 +59,15 @@ fn unmeasured_tasks(shown: Sheet, job: Job) -> List<Text> {
 
 fn suggestion_row(shown: Sheet, before: Dose, found: Suggestion, wraps: Bool) {
   after = Dose { ..before, exposure: before.exposure - found.saving }
-  ui.row(gap: 1, () => {
+  promise = "to {summary.percent(after.exposure, after.has_unmeasured_task)}"
+  ui.with_size(height: :fit, children: (columns, _) => ui.row(gap: 1, () => {
     ui.styled_text([Run { text: found.change.describe(shown) }], wraps, width: :fill)
-    ui.label(
-      "to {summary.percent(after.exposure, after.has_unmeasured_task)}",
-      style: grid.verdict_style(dose.verdict(after)),
-    )
-  })
+
+    // Part of a number would mislead. The gap and the description take two columns at least.
+    if tui.display_width(promise) + 2 <= columns {
+      ui.label(promise, style: grid.verdict_style(dose.verdict(after)))
+    }
+  }))
 }
 
 // Lists all of a job's suggestions, for the user to try one.

@@ -36,12 +36,14 @@ pub fn draw(edit frame: Frame, state: App, shown: Sheet) {
 
   name_width = max(14, frame.columns / 6)
   leading = job_columns(shown.jobs[first_job..end_job], name_width)
-  results = result_columns(state, shown, jobs, name_width)
+  summed = summaries(shown, jobs)
+  results = result_columns(state, jobs, summed)
   stations = List.filled_by(shown.stations.size, station => {
     station_column(state, shown, jobs, station, max(9, frame.columns / 12))
   })
 
-  room = frame.columns - total_width(leading) - total_width(results) - 2
+  pinned = leading + results + [largest_column(summed, name_width)]
+  room = frame.columns - total_width(pinned) - 2
   (first, end) = window(stations.map(column => column.width + 1), cursor.station() else 0, room)
 
   var columns = leading + stations[first..end]
@@ -56,10 +58,10 @@ pub fn draw(edit frame: Frame, state: App, shown: Sheet) {
     columns[column].cells[row].style.reverse = true
   }
 
-  // Only the last column, a name, may be cut off. Part of a number would mislead.
-  needed = total_width(columns) + 2 + total_width(results[..results.size - 1])
+  // Part of a number would mislead, so only the last column, a name, makes do with what's left.
+  needed = total_width(columns) + 2 + total_width(results)
   if needed > frame.columns or frame.rows <= heading_rows {
-    return frame.put(1, 0, "The window is too small.", bold)
+    return put_note(edit frame, 0, "The window is too small.")
   }
 
   frame.put(0, 2, "─".repeat(frame.columns), dim)
@@ -68,10 +70,15 @@ pub fn draw(edit frame: Frame, state: App, shown: Sheet) {
     frame.put(divider, row, if row == 2 { "┼" } else { "│" }, dim)
   }
 
-  _ = put_columns(edit frame, divider + 1, results)
+  largest = largest_column(summed, max(frame.columns - needed - 1, 0))
+  _ = put_columns(edit frame, divider + 1, results + [largest])
 
   job_range = range_note("jobs", first_job, end_job, shown.jobs.size)
-  frame.put(1, 2, job_range + range_note("stations", first, end, stations.size), bold)
+  put_note(edit frame, 2, job_range + range_note("stations", first, end, stations.size))
+}
+
+fn put_note(edit frame: Frame, row: Int, note: Str) {
+  frame.put(1, row, tui.truncate(note, max(frame.columns - 1, 0)), bold)
 }
 
 // Returns the range of items around `at` that fits in `room`. It always includes `at`.
@@ -147,8 +154,7 @@ fn station_column(
   Column(tui.truncate(shown.stations[station].name, name_width), level, cells, is_number: true)
 }
 
-fn result_columns(state: App, shown: Sheet, jobs: [Size], name_width: Size) -> List<Column> {
-  results = summaries(shown, jobs)
+fn result_columns(state: App, jobs: [Size], results: [Summary]) -> List<Column> {
   doses: List<Column> = if state.is_showing_changes() {
     [dose_column("Before", summaries(state.study.sheet, jobs)), dose_column("After", results)]
   } else {
@@ -157,11 +163,12 @@ fn result_columns(state: App, shown: Sheet, jobs: [Size], name_width: Size) -> L
 
   statuses =
     results.map(result => Run { text: result.status, style: verdict_style(result.verdict) })
-  largest = results.map(result => Run { text: tui.truncate(result.largest, name_width) })
-  doses + [
-    Column("Limit", no_subtitle, statuses, is_number: false),
-    Column("Largest", no_subtitle, largest, is_number: false),
-  ]
+  doses + [Column("Limit", no_subtitle, statuses, is_number: false)]
+}
+
+fn largest_column(results: [Summary], width: Size) -> Column {
+  names = results.map(result => Run { text: tui.truncate(result.largest, width) })
+  Column(tui.truncate("Largest", width), no_subtitle, names, is_number: false)
 }
 
 fn summaries(grid: Sheet, jobs: [Size]) -> List<Summary> {

@@ -13,8 +13,8 @@ import ./sheet { Sheet }
 
 const alarm = Style { color: :red, bold: true }
 
-// Long names mustn't push the answer off the screen.
-const max_question_width = 56
+// A long question mustn't push the answer off the screen, so it gets at most this share of a row.
+const max_question_percent = 72
 
 // This runs again after every key or timer, so the state only changes inside a handler.
 pub fn show(edit state: App, write_export: fn(Request) -> Result) {
@@ -123,12 +123,13 @@ fn browse(edit state: App) {
 }
 
 fn ask(edit state: App, question: Question) {
-  ui.row(gap: 1, () => {
+  ui.with_size(height: :fixed(1), children: (columns, _) => ui.row(gap: 1, () => {
     wording = "{question.wording(state.study)}:"
-    ui.label(wording, style: Style { bold: true }, width: :at_most(max_question_width))
+    width: ui.Length = :at_most(columns * max_question_percent / 100)
+    ui.label(wording, style: Style { bold: true }, width: width)
     placeholder = question.default_answer(state.study)
     if ui.text_input("answer", edit state.typed, placeholder) { state.submit() }
-  })
+  }))
 
   if ui.is_pressed(:escape) { state.cancel() }
   keys.line([("Enter", "accept"), ("Esc", "cancel")])
