@@ -6,6 +6,7 @@ import unix { FakeTerminal }
 import ./comparison
 import ./driver { escape, home }
 import ./samples { improved_factory }
+import ./sheet { Sheet }
 import ./study { Study }
 
 with Env = FakeEnv { vars: Map(), arguments: ["factory.json"] },
@@ -155,4 +156,31 @@ test "Esc by itself still closes a question" {
   Stdin.after(1500ms, "u")
   run_on_factory("jWelder\rjDriver{escape}")
   expect saved_study() == improved_factory()
+}
+
+// Returns what's printed when a sheet of this size can't be saved, and the study that it should be.
+fn rescue(jobs: Int, stations: Int) -> (Text, Study) {
+  var study = Study(Sheet.new())
+  for station in 0..stations { study.add_station("Station {station}", 85) }
+  for job in 0..jobs { study.add_job("Job {job}", 480) }
+  Fs.files["factory.json"] = study.to_json().into_bytes()
+  Fs.free_bytes = 0
+
+  run_as_written()
+  Stdin.after(1s, "jWelder\rq")
+  expect main() == 1
+  study.add_job("Welder", 480)
+
+  // The terminal's codes have no braces, and nor does this screen.
+  printed = Stdout.out.utf8_lossy()
+  (printed[(printed.find('{') else panic("nothing was printed"))..], study)
+}
+
+// How many rows tmux remembers, unless it's told otherwise.
+const scrollback_rows = 2000
+
+fn rows_on_terminal(text: Str) -> Int { text.lines().sum(line => max(line.size.ceil_div(80), 1)) }
+
+test "a hundred jobs that can't be saved don't scroll out of the terminal's memory" {
+  expect rows_on_terminal(rescue(100, 20).0) <= scrollback_rows
 }
