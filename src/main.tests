@@ -184,3 +184,10 @@ fn rows_on_terminal(text: Str) -> Int { text.lines().sum(line => max(line.size.c
 test "a hundred jobs that can't be saved don't scroll out of the terminal's memory" {
   expect rows_on_terminal(rescue(100, 20).0) <= scrollback_rows
 }
+
+test "what's printed is the whole study, and is short enough to copy from the terminal" {
+  set_time_limit(120s)
+  (printed, study) = rescue(each(0, 1, 30, 300), each(0, 1, 20, 100))
+  expect Study.from_json(printed) == study
+  expect rows_on_terminal(printed) <= scrollback_rows
+}
