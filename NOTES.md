@@ -28,6 +28,6 @@
 - Changes apply in order, and each new one builds on the others. They're saved with the sheet. Cells can only be edited on the sheet as measured.
 - A change that stops fitting after an edit is left out, with a warning, and nothing is exported until it fits or is dropped. Removing a job or a station drops the changes that name it.
 - Undo goes back as far as the start of this run.
-- If the sheet can't be saved, or another program has changed its file, the screen says so within a few seconds, and quitting prints the sheet and exits with 1, edit or no edit. A file that's been removed is written again by the next edit, and until then counts as changed. A file that isn't a valid sheet is refused and left alone.
+- If the sheet can't be saved, or another program has changed its file, the screen says so within a few seconds, and quitting prints the sheet, as one line of JSON, and exits with 1, edit or no edit. A file that's been removed is written again by the next edit, and until then counts as changed. A file that isn't a valid sheet is refused and left alone.
 - In an export, a name that a spreadsheet would run or change, such as =A1, 3-1 or 007, has a ' before it.
 - An export's name gets .csv if it lacks that. It replaces a file only after a y, and never takes the name of the sheet's own, even while that's missing.

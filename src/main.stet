@@ -3,6 +3,7 @@
 // Adds up the noise dose of each job in a factory, and tries changes that would reduce it.
 import cli
 import io
+import json
 import screen_io { ScreenIo }
 import system
 import terminal
@@ -65,7 +66,8 @@ fn run(path: Path) -> ui.Ending {
   var state = State { app: App.new(file.saved), file }
   ending = run_on_screen(path, edit state)
   state.file.save(path, state.app.study) catch problem {
-    Console.print(state.app.study.to_json())
+    // With a number on each line, as in the file, its start would scroll out of reach.
+    Console.print(json.encode(state.app.study))
     fail Problem { message: "can't save the sheet, so it's printed above: {problem.message}" }
   }
 

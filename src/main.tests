@@ -82,7 +82,7 @@ test "a sheet that can't be saved is printed at the end" {
   Stdin.after(1s, "sPress\r94\r")
   Stdin.after(2s, "q")
   expect main() == 1
-  expect Stdout.out.contains("NOT SAVED") and Stdout.out.contains(`"level": 94.0`)
+  expect Stdout.out.contains("NOT SAVED") and Stdout.out.contains(`"level":94.0`)
 }
 
 fn run_on_factory(keys: Str) {

@@ -28,7 +28,7 @@ fn start() -> HostProcess {
 fn is_saved(name: Str) -> Bool { (read_file("sheet.json") else "").contains(name) }
 
 fn has_printed(running: HostProcess, name: Str) -> Bool {
-  running.terminal_output().contains("\"name\": \"{name}\"")
+  running.terminal_output().contains("\"name\":\"{name}\"")
 }
 
 test "each edit and each undo is saved without waiting for a quit" with scenarios {

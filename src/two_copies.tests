@@ -21,6 +21,6 @@ test "when two people edit one file at once, neither's work is lost" with scenar
     }
 
     expect codes is (0, 1) | (1, 0)
-    expect saved.contains(kept) and refused.terminal_output().contains("\"name\": \"{printed}\"")
+    expect saved.contains(kept) and refused.terminal_output().contains("\"name\":\"{printed}\"")
   })
 }
