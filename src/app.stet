@@ -102,7 +102,7 @@ pub fn App.edit_cell(edit self, first_key: Char?) {
 
 // A refused answer stays on the screen, to be corrected.
 pub fn App.submit(edit self) {
-  :asking(question) = @mode else return
+  :asking(question) = @mode else panic("only a question has an answer to submit")
   var edited = @study
   question.answer(edit edited, @typed) catch refusal { return @warn(refusal.message) }
   @replace_study(edited)
@@ -180,7 +180,7 @@ pub fn App.start_swap(edit self) {
 }
 
 pub fn App.finish_swap(edit self) {
-  :swapping(job, station) = @mode else return
+  :swapping(job, station) = @mode else panic("start_swap chose the first task")
   some(:minutes(other_job, other_station)) = @cursor.cell() else return @warn(wrong_partner)
   if other_job == job or other_station == station { return @warn(wrong_partner) }
 
