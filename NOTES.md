@@ -5,6 +5,7 @@
 - **Do quiet stations count?** Some standards ignore sound below a threshold, such as 80 dB(A). The spec names none, so all sound counts, which can only give a higher dose.
 - **What happens while a job's minutes don't add up?** They're typed a cell at a time, so such a job can be kept and saved. It has no dose, it can't swap tasks, and nothing is exported until it's mended.
 - **Which changes compete for "reduces it most"?** Quieting one station by a number of decibels that the user sets, and swapping minutes with one other job. They're ranked for one job at a time, and cost isn't considered.
+- **Does it matter which station is named in an exact tie?** What a minute counts for is rounded up, by less than a trillionth of a minute at the limit, and that can tip a tie. 80 minutes at 89 dB(A) and 160 at 86 name the second. An exact comparison would always name the first, at the cost of a second way to weigh a task.
 
 ## Rules that must always hold
 1. A job's dose is the sum of what each station adds by its time and its loudness together. Decibels are never averaged.
@@ -20,7 +21,7 @@
 - Decibels have at most one decimal place. A level is 0 to 160, the limit 50 to 120, and the halving 2 to 10. Minutes are whole, and a shift is 1 to 1,440. Anything else is refused, never rounded.
 - No two jobs, and no two stations, share a name, whatever its case.
 - A job with an unmeasured task is shown as over the limit if its measured tasks alone are. A station where it spends no time doesn't count.
-- The largest contributor is the largest that was measured, and the first of them in a tie.
+- The largest contributor is the largest that was measured. A tie goes to the first, unless rounding tips it.
 - Quieting lowers one station's level for every job, and no other station's. An unmeasured station can't be quieted.
 - A swap trades equal minutes. One made by hand may put a job over the limit or onto an unmeasured task, and its row then says so.
 - A suggested swap is between measured stations, with a colleague who is within the limit and has a lower dose. It's as long as best evens out their two doses, short of taking the colleague over. Each colleague's best swap is listed.

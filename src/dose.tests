@@ -46,12 +46,12 @@ test "an unmeasured station matters only to a job that spends time there" {
 }
 
 // The handbook's formula is the sum of time spent over time allowed.
-test "a dose matches the handbook's formula" (
+test "a dose and its largest contributor match the handbook's formula" (
   limit: Limit,
   exchange_rate: ExchangeRate,
   tasks: [(Level, u8); 5],
 ) {
-  var grid = Sheet.new(), expected = 0.0
+  var grid = Sheet.new(), shares = List<F64>()
   grid.criteria = Criteria { limit, exchange_rate }
   grid.add_job("Job", 1 + tasks.sum(((_, minutes)) => Int(minutes)))
   for station, (level, minutes) in tasks {
@@ -59,9 +59,13 @@ test "a dose matches the handbook's formula" (
     grid.add_station("Station {station}", level)
     grid.set_minutes(0, station, spent)
     allowed = 480.0 / F64(2).pow(F64(level.units - limit.units) / F64(exchange_rate.units))
-    expected += F64(spent) / allowed
+    shares.push(F64(spent) / allowed)
   }
 
+  expected = shares.sum()
   share = F64(first_job(grid).exposure) / F64(full_dose)
   expect (share - expected).abs() <= 1e-11 + expected * 1e-12
+
+  largest = shares[first_job(grid).largest else panic("every task is measured")]
+  expect shares.all(other => other - largest <= 1e-11 + largest * 1e-12)
 }
