@@ -6,6 +6,10 @@
 - **What happens while a job's minutes don't add up?** They're typed a cell at a time, so such a job can be kept and saved. It has no dose, it can't swap tasks, and nothing is exported until it's mended.
 - **Which changes compete for "reduces it most"?** Quieting one station by a number of decibels that the user sets, and swapping minutes with one other job. They're ranked for one job at a time, and cost isn't considered.
 - **Does it matter which station is named in an exact tie?** What a minute counts for is rounded up, by less than a trillionth of a minute at the limit, and that can tip a tie. 80 minutes at 89 dB(A) and 160 at 86 name the second. An exact comparison would always name the first, at the cost of a second way to weigh a task.
+- **Should a sheet that can't be saved go to a second file?** It's printed at the end, which is no help if the window has been closed, or for 1,000 jobs at 100 stations, which scroll out of reach. A recovery file would keep it, but would be a file that she didn't ask for.
+- **Should a `≥` dose be rounded down?** Every dose is rounded up, to be safe, so measured tasks of 62.51% read as ≥62.6%.
+- **May the sheet be a link that leads out of the current folder?** A link in the current folder that does is refused, and she has to name the file itself. Following it would mean letting the program edit any file.
+- **Should invisible characters count in a name?** They do, so a pasted zero-width space can make a name look blank, or like another. Refusing them would also refuse any saved sheet that has one.
 
 ## Rules that must always hold
 1. A job's dose is the sum of what each station adds by its time and its loudness together. Decibels are never averaged.

@@ -58,16 +58,16 @@ Each proof is about calls that return, and stops before the screen and the files
 
 **Suggestions**
 - Each one can be made to the sheet that it's for, and takes just its saving off the job's dose. It gives nobody an unmeasured task, and gives a colleague more noise only if they're then within the limit. Drawing the dose that it promises is only tested.
-- They're in order of saving, and every station whose quieting would help is there. The list that `b` opens is for the selected job, the cut that was set and the sheet with its changes. That the best swap with each colleague is found is only tested, against trying every swap on small sheets.
+- They're in order of saving, and every station that's loud enough to take the whole cut is there, if quieting it would help. The list that `b` opens is for the selected job, the cut that was set and the sheet with its changes. That the best swap with each colleague is found is only tested, against trying every swap on small sheets.
 
 **The export**
 - A comparison is made just when there's a job, every job adds up and every change fits.
 - Each row of its first table has its job's results on the two sheets that it's given. That those are the measured and the changed sheet, the other tables and the CSV's quoting are only tested.
-- It never replaces a file that was found to be the sheet's own, and replaces another only when told that it may. That only a `y` tells it so is only tested.
+- It never writes to a file that was found to be the sheet's own, replaces another only when told that it may, and changes files in no other way. Recognizing the sheet's file, and that only a `y` allows a replacement, are only tested.
 
 ## What's only tested
-- The screen, its colors and the keys. Under random keys, every dose that's drawn is compared with the handbook's formula, and undo has to get back to the start.
-- Saving, including full disks, power cuts, a kill, a lost terminal, two copies editing one file, and another program overwriting or removing it.
+- The screen, its colors and the keys. Under random keys, every dose that's drawn is compared with the handbook's formula, and undo has to get back to the start. At every width, a dose is whole or left out, and a name in the grid that's cut is marked.
+- Saving, including full disks, power cuts, a kill, a lost terminal, two copies editing one file, and another program overwriting or removing it. Under random edits and mishaps, the screen has to say NOT SAVED just when the file lacks the sheet.
 
 ## What's checked as it runs
 The ranges of numbers and the names are checked as they're typed or read from the file. A file is also refused if its rows don't match its stations, or a change names a job or a station that isn't there.
