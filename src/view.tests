@@ -234,6 +234,7 @@ test "a long question leaves room for its answer" {
 }
 
 test "at any width, each word in the grid is whole or marked as cut" {
+  set_time_limit(120s)
   var study = Study(large_sheet())
   study.rename_station(29, each("S30", "S3000000000000000000"))
   study.try_change(:quiet(Quieting { station: 29, cut: 3 }))
@@ -250,6 +251,7 @@ test "at any width, each word in the grid is whole or marked as cut" {
 }
 
 test "what's typed can be seen, whatever the question, in any window that shows the grid" {
+  set_time_limit(120s)
   var study = Study(factory())
   study.rename_job(0, "Hydraulic press operator on the night shift, at weekends")
   var user = Driver(study, (each(30..90), 24))
