@@ -1,16 +1,5 @@
 # Notes
 
-## Open questions about the spec
-- **Is the daily limit a level for eight hours?** It's taken to be, as in the usual standards. A longer shift gets no larger allowance.
-- **Do quiet stations count?** Some standards ignore sound below a threshold, such as 80 dB(A). The spec names none, so all sound counts, which can only give a higher dose.
-- **What happens while a job's minutes don't add up?** They're typed a cell at a time, so such a job can be kept and saved. It has no dose, it can't swap tasks, and nothing is exported until it's mended.
-- **Which changes compete for "reduces it most"?** Quieting one station by a number of decibels that the user sets, and swapping minutes with one other job. They're ranked for one job at a time, and cost isn't considered.
-- **Does it matter which station is named in an exact tie?** What a minute counts for is rounded up, by less than a trillionth of a minute at the limit, and that can tip a tie. 80 minutes at 89 dB(A) and 160 at 86 name the second. An exact comparison would always name the first, at the cost of a second way to weigh a task.
-- **Should a sheet that can't be saved go to a second file?** It's printed at the end, which is no help if the window has been closed, or for 1,000 jobs at 100 stations, which scroll out of reach. A recovery file would keep it, but would be a file that she didn't ask for.
-- **Should a `≥` dose be rounded down?** Every dose is rounded up, to be safe, so measured tasks of 62.51% read as ≥62.6%.
-- **May the sheet be a link that leads out of the current folder?** A link in the current folder that does is refused, and she has to name the file itself. Following it would mean letting the program edit any file.
-- **Should invisible characters count in a name?** They do, so a pasted zero-width space can make a name look blank, or like another. Refusing them would also refuse any saved sheet that has one.
-
 ## Rules that must always hold
 1. A job's dose is the sum of what each station adds by its time and its loudness together. Decibels are never averaged.
 2. A job gets a dose only when its minutes add up exactly to its shift.
@@ -23,9 +12,14 @@
 ## Other rules
 - A new sheet starts at 85 dB(A) and 3 dB, a new job has a 480-minute shift, and suggestions quiet a station by 5 dB.
 - Decibels have at most one decimal place. A level is 0 to 160, the limit 50 to 120, and the halving 2 to 10. Minutes are whole, and a shift is 1 to 1,440. Anything else is refused, never rounded.
-- No two jobs, and no two stations, share a name, whatever its case.
+- The daily limit is a level for eight hours, whatever the shift.
+- All sound counts, with no threshold.
+- A job whose minutes don't add up is kept and saved. It has no dose, it can't swap tasks, and nothing is exported until it's mended.
+- Every dose is rounded up, even one with a `≥`, so measured tasks of 62.51% read as ≥62.6%.
+- No two jobs, and no two stations, share a name, whatever its case. Invisible characters count in a name, and names that differ only by those needn't look different.
 - A job with an unmeasured task is shown as over the limit if its measured tasks alone are. A station where it spends no time doesn't count.
 - The largest contributor is the largest that was measured. A tie goes to the first, unless rounding tips it.
+- The changes that compete for "reduces it most" are quieting one station and swapping minutes with one other job. They're ranked for one job at a time, and cost isn't considered.
 - Quieting lowers one station's level for every job, and no other station's. An unmeasured station can't be quieted.
 - A swap trades equal minutes. One made by hand may put a job over the limit or onto an unmeasured task, and its row then says so.
 - A suggested swap is between measured stations, with a colleague who is within the limit and has a lower dose. It's as long as best evens out their two doses, short of taking the colleague over. Each colleague's best swap is listed.
@@ -33,6 +27,7 @@
 - Changes apply in order, and each new one builds on the others. They're saved with the sheet. Cells can only be edited on the sheet as measured.
 - A change that stops fitting after an edit is left out, with a warning, and nothing is exported until it fits or is dropped. Removing a job or a station drops the changes that name it.
 - Undo goes back as far as the start of this run.
-- If the sheet can't be saved, or another program has changed its file, the screen says so within a few seconds, and quitting prints the sheet, as one line of JSON, and exits with 1, edit or no edit. A file that's been removed is written again by the next edit, and until then counts as changed. A file that isn't a valid sheet is refused and left alone.
+- If the sheet can't be saved, or another program has changed its file, the screen says so within a few seconds, and quitting prints the sheet, as one line of JSON, and exits with 1, edit or no edit. There's no recovery file. A file that's been removed is written again by the next edit, and until then counts as changed. A file that isn't a valid sheet is refused and left alone.
+- A sheet that's a link leading out of the current folder is refused. The file itself has to be named.
 - In an export, a name that a spreadsheet would run or change, such as =A1, 3-1 or 007, has a ' before it.
 - An export's name gets .csv if it lacks that. It replaces a file only after a y, and never takes the name of the sheet's own, even while that's missing.
