@@ -1,4 +1,5 @@
-import ./samples { factory, improved_factory }
+import ./change { Quieting }
+import ./samples { factory, improved_factory, sheet_of }
 import ./sheet { Name }
 import ./sound { Criteria }
 
@@ -89,4 +90,11 @@ test "wherever a name is exported, it's marked if a spreadsheet would change it"
 
   cells = csv.rows(to_csv(study), ',').flat_map(row => row)
   expect cells.has("'{odd}") and not cells.has(odd)
+}
+
+test "a tie that quieting makes is exported with the first station" {
+  joinery = sheet_of([("Saw", 94), ("Lathe", 86), ("Office", 60)], [("Joiner", [80, 160, 240])])
+  var study = Study(joinery)
+  study.try_change(:quiet(Quieting { station: 0, cut: 5 }))
+  expect to_csv(study).lines()[1] == "Joiner,480,175.5%,OVER,Saw,84.2%,within,Saw"
 }

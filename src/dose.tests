@@ -23,6 +23,12 @@ test "the largest contributor goes by time and loudness together, and the first 
   expect first_job(sheet_of([("A", 85), ("B", 88)], [("Job", [320, 160])])).largest == 0
 }
 
+test "the largest contributor is found among stations far below the limit" {
+  var grid = sheet_of([("Store", 20), ("Office", 30)], [("Clerk", [400, 80])])
+  grid.criteria = Criteria { limit: 120, exchange_rate: 2 }
+  expect first_job(grid).largest == 1
+}
+
 test "exactly a full dose is within the limit, and a minute more isn't" {
   var grid = sheet_of([("A", 88), ("B", 82)], [("Job", [160, 320])])
   expect first_job(grid).exposure == full_dose and verdict(first_job(grid)) == :within

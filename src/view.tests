@@ -1,7 +1,8 @@
 import ./change { Quieting }
 import ./driver { Driver, delete, down, end, escape, home, left, line_of, right, up }
 import ./samples { factory, improved_factory, sheet_of }
-import ./sheet { Sheet }
+import ./sheet { Minutes, Sheet }
+import ./sound { Criteria, Level }
 import ./study { Study }
 
 test "each row has its minutes, its dose and its largest contributor" {
@@ -257,4 +258,21 @@ test "what's typed can be seen, whatever the question, in any window that shows 
   var user = Driver(study, (each(30..90), 24))
   keys = each("\r\x15", left + "\r\x15", up + "\r\x15", "s", "j", "l", "h", "d", "m", "e")
   expect user.press("{keys}123.4").contains("123.4")
+}
+
+test "an exact tie names the first station, and a minute more names the second" {
+  (first, second, minutes, result): ((Str, Level?), (Str, Level?), List<Minutes>, Str) = each(
+    (("Saw", 89), ("Lathe", 86), [80, 160, 240], "│ 84.2% within Saw"),
+    (("Lathe", 86), ("Saw", 89), [160, 80, 240], "│ 84.2% within Lathe"),
+    (("Saw", 89), ("Lathe", 86), [80, 161, 239], "│ 84.5% within Lathe"),
+  )
+  var user = Driver(Study(sheet_of([first, second, ("Office", 60)], [("Joiner", minutes)])))
+  expect line_of(user.press(""), "Joiner").ends_with(result)
+}
+
+test "an exact tie names the first station at 90 dB(A) and 5 dB too" {
+  var joinery = sheet_of([("Saw", 97), ("Lathe", 92), ("Office", 60)], [("Joiner", [80, 160, 240])])
+  joinery.criteria = Criteria { limit: 90, exchange_rate: 5 }
+  var user = Driver(Study(joinery))
+  expect line_of(user.press(""), "Joiner").ends_with("│ 88.8% within Saw")
 }
