@@ -1,6 +1,6 @@
 import ./samples { factory, sheet_of }
 import ./sheet { Minutes }
-import ./sound { Criteria, ExchangeRate, Level, Limit, dose_text }
+import ./sound { Criteria, Decibels, ExchangeRate, Level, Limit, dose_text }
 
 fn first_job(grid: Sheet) -> Dose { of(grid, grid.jobs[0]) else panic("its minutes add up") }
 
@@ -72,6 +72,52 @@ test "a dose and its largest contributor match the handbook's formula" (
   share = F64(first_job(grid).exposure) / F64(full_dose)
   expect (share - expected).abs() <= 1e-11 + expected * 1e-12
 
-  largest = shares[first_job(grid).largest else panic("every task is measured")]
-  expect shares.all(other => other - largest <= 1e-11 + largest * 1e-12)
+  check_largest(grid)
+}
+
+// Checks that the first job's largest contributor adds more than each task before it, and no less
+// than any after it. Tasks can only tie a whole number of doublings apart, where this is exact.
+fn check_largest(grid: Sheet) {
+  largest = first_job(grid).largest else panic("every task is measured")
+  minutes = grid.jobs[0].minutes
+  levels = grid.stations.filter_map(station => station.level?.units)
+  for at, level in levels {
+    doublings = F64(level - levels[largest]) / F64(grid.criteria.exchange_rate.units)
+    added = F64(minutes[at]) * F64(2).pow(doublings)
+    expect if at < largest { added < F64(minutes[largest]) } else { added <= F64(minutes[largest]) }
+  }
+}
+
+// Checks a job that has just these two tasks, in either order.
+fn check_pair(criteria: Criteria, one: (Level, Minutes), other: (Level, Minutes)) {
+  for (first, second) in [(one, other), (other, one)] {
+    var grid = sheet_of([("A", first.0), ("B", second.0)], [("Job", [first.1, second.1])])
+    grid.criteria = criteria
+    grid.set_shift(0, first.1 + second.1)
+    check_largest(grid)
+  }
+}
+
+test "the first task wins any tie, and either one wins by a minute" (
+  criteria: Criteria,
+  level: Level,
+  spent: u8,
+) {
+  for doublings in 0..=10 {
+    gap = Decibels.units(doublings * criteria.exchange_rate.units)
+    other = Level.of(level + gap) else Level.of(level - gap) else continue
+    minutes = 1 + Int(spent) % (1439 / (1 + (1 << doublings)))
+    for extra in -1..=1 {
+      longer = (minutes << doublings) + extra
+      check_pair(criteria, (max(level, other), minutes), (min(level, other), longer))
+    }
+  }
+}
+
+// At any exchange rate, no two tasks come closer without a tie. They're a billionth apart.
+test "the nearest thing to a tie goes to the task that adds more" {
+  criteria = Criteria { limit: each(50, 85, 120), exchange_rate: 7.8 }
+  for tenths in 0..=1600 - 23 {
+    check_pair(criteria, (Decibels.units(tenths + 23), 366), (Decibels.units(tenths), 449))
+  }
 }
