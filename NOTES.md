@@ -8,6 +8,7 @@
 5. Trying a change never alters my measurements, and a swap never changes the length of a shift or the minutes worked at a station.
 6. A suggested change does what it says, and never puts a colleague over the limit.
 7. My sheet is never lost or overwritten without my being told.
+8. The largest contributor is the measured task that adds most by the formula, and the first of them in an exact tie.
 
 ## Other rules
 - A new sheet starts at 85 dB(A) and 3 dB, a new job has a 480-minute shift, and suggestions quiet a station by 5 dB.
@@ -18,7 +19,6 @@
 - Every dose is rounded up, even one with a `≥`, so measured tasks of 62.51% read as ≥62.6%.
 - No two jobs, and no two stations, share a name, whatever its case. Invisible characters count in a name, and names that differ only by those needn't look different.
 - A job with an unmeasured task is shown as over the limit if its measured tasks alone are. A station where it spends no time doesn't count.
-- The largest contributor is the largest that was measured. A tie goes to the first, unless rounding tips it.
 - The changes that compete for "reduces it most" are quieting one station and swapping minutes with one other job. They're ranked for one job at a time, and cost isn't considered.
 - Quieting lowers one station's level for every job, and no other station's. An unmeasured station can't be quieted.
 - A swap trades equal minutes. One made by hand may put a job over the limit or onto an unmeasured task, and its row then says so.

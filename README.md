@@ -46,7 +46,8 @@ The time allowed at a level is 480 minutes ÷ 2^((level − limit) ÷ halving). 
 Each proof is about calls that return, and stops before the screen and the files.
 
 **Doses**
-- A dose is the sum of each task's minutes times what a minute at its level counts for. Its largest contributor is the measured task that adds most to that sum. That a minute counts for what the formula says, to within rounding, is only tested, at every level and halving for three limits, which is proved to cover the other limits.
+- A dose is the sum of each task's minutes times what a minute at its level counts for. That a minute counts for what the formula says, to within rounding, is only tested, at every level and halving for three limits, which is proved to cover the other limits.
+- The largest contributor is the first of the measured tasks with the most minutes times weight, and of two tasks that tie exactly by the formula, it's never the second. That the weights put all other tasks in the formula's order is only tested, at every level and halving.
 - A job has a dose just when its minutes add up exactly to its shift.
 - A job's result says "within" just when its minutes add up, all of its tasks are measured, and its dose is at most 100%. Its dose is rounded up to the next 0.1%, is above 100.0% just when the true one is, and has a `≥` just when a task is unmeasured. Of the verdicts, only "within" is green. Drawing each result in its own row, column and color is only tested.
 

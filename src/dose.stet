@@ -14,6 +14,12 @@ pub spec fn task_exposure(grid: Sheet, job: Job, station: Int) -> Int {
   job.minutes[station] * grid.criteria.intensity(level)
 }
 
+// What the task counts for when the largest is picked.
+spec fn task_weight(grid: Sheet, job: Job, station: Int) -> Int {
+  level = grid.stations[station].level else return 0
+  job.minutes[station] * grid.criteria.weight(level)
+}
+
 pub spec fn total_exposure(grid: Sheet, job: Job) -> Int {
   range_list(0, grid.stations.size).sum(station => task_exposure(grid, job, station))
 }
@@ -35,7 +41,7 @@ pub fn of(grid: Sheet, job: Job) -> Dose? {
 
   claim if result is some(dose) {
     every station in 0..grid.stations.size {
-      task_exposure(grid, job, station) <= largest_exposure(grid, job, dose.largest)
+      task_weight(grid, job, station) <= largest_weight(grid, job, dose.largest)
     }
   }
 
@@ -44,16 +50,16 @@ pub fn of(grid: Sheet, job: Job) -> Dose? {
     largest < grid.stations.size
       and task_exposure(grid, job, largest) > 0
       and every station in 0..largest {
-        task_exposure(grid, job, station) < task_exposure(grid, job, largest)
+        task_weight(grid, job, station) < task_weight(grid, job, largest)
       }
   }
 
   if job.minutes_left() != 0 { return none }
 
-  var dose = Dose { exposure: 0, has_unmeasured_task: false, largest: none }, most: Exposure = 0
+  var dose = Dose { exposure: 0, has_unmeasured_task: false, largest: none }, most: i128 = 0
   for station, minutes in job.minutes {
     invariant dose.exposure == range_list(0, station).sum(at => task_exposure(grid, job, at))
-    invariant most == largest_exposure(grid, job, dose.largest)
+    invariant most == largest_weight(grid, job, dose.largest)
 
     if minutes == 0 { continue }
     level = grid.stations[station].level else {
@@ -61,17 +67,17 @@ pub fn of(grid: Sheet, job: Job) -> Dose? {
       continue
     }
 
-    added = grid.criteria.intensity(level) * minutes
-    dose.exposure += added
-    if added > most { (most, dose.largest) = (added, station) }
+    dose.exposure += grid.criteria.intensity(level) * minutes
+    weight = grid.criteria.weight(level) * minutes
+    if weight > most { (most, dose.largest) = (weight, station) }
   }
 
   dose
 }
 
-spec fn largest_exposure(grid: Sheet, job: Job, largest: Size?) -> Int {
+spec fn largest_weight(grid: Sheet, job: Job, largest: Size?) -> Int {
   if largest is some(station) and station < grid.stations.size {
-    task_exposure(grid, job, station)
+    task_weight(grid, job, station)
   } else {
     0
   }
@@ -93,6 +99,30 @@ pub proof fn what_within_means(grid: Sheet, job: Job) {
     == (job.minutes.sum() == job.shift
       and is_fully_measured(grid, job)
       and total_exposure(grid, job) <= full_dose)
+}
+
+// A task ties with one that's some doublings quieter and as many doublings longer. Whichever of
+// them comes second is never named.
+pub proof fn a_tie_goes_to_the_first(
+  grid: Sheet,
+  job: Job,
+  loud: Size,
+  long: Size,
+  doublings: Size,
+) {
+  require job.minutes.size == grid.stations.size, loud != long, max(loud, long) < grid.stations.size
+  require grid.stations[loud].level is some(louder)
+    and grid.stations[long].level is some(quieter)
+    and louder.units == quieter.units + doublings * grid.criteria.exchange_rate.units
+  require job.minutes[long] == job.minutes[loud] * (1 << doublings)
+
+  claim of(grid, job)?.largest != max(loud, long)
+
+  if grid.stations[loud].level is some(louder) and grid.stations[long].level is some(quieter) {
+    sound.weights_double_exactly(grid.criteria, louder, quieter, doublings)
+  }
+
+  prove task_weight(grid, job, loud) == task_weight(grid, job, long)
 }
 
 // The harm of averaging: no amount of quiet time makes up for one task that's too loud by itself.

@@ -68,6 +68,38 @@ pub proof fn only_the_excess_counts(
   claim one.intensity(level) == other.intensity(other_level)
 }
 
+// What one minute at a station counts for when tasks are ranked. A day of these fits in an i128.
+pub type Weight = i128 where 1 <= it < 1 << 116
+
+// A weight is off by less than 2^-35 of itself, and tasks that don't tie are at least 2^-30 apart.
+const weight_bits = 35
+
+// Returns a number in proportion to the sound at this level. An intensity won't do for ranking,
+// since it's rounded after it's doubled, and that can tip a tie. This is rounded first.
+pub fn Criteria.weight(self, level: Level) -> Weight {
+  claim never panics
+
+  steps = @exchange_rate.units
+  factor = i128(factors[steps][level.units % steps] >> (factor_bits - weight_bits))
+  factor << (level.units / steps)
+}
+
+pub proof fn weights_double_exactly(
+  criteria: Criteria,
+  louder: Level,
+  quieter: Level,
+  doublings: Size,
+) {
+  require louder.units == quieter.units + doublings * criteria.exchange_rate.units
+
+  claim criteria.weight(louder) == criteria.weight(quieter) * (1 << doublings)
+
+  spec steps = criteria.exchange_rate.units
+  prove louder.units / steps == quieter.units / steps + doublings
+  prove louder.units % steps == quieter.units % steps
+  shift_of_sum(quieter.units / steps, doublings)
+}
+
 // Returns the share of a full dose in tenths of a percent, rounded up.
 pub fn dose_tenths(exposure: Exposure) -> i128 {
   require exposure >= 0

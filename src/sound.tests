@@ -36,6 +36,32 @@ test "at every exchange rate, a louder level never counts for less, and the form
   }
 }
 
+test "at every exchange rate and level, a weight is within 2^-35 of the formula" {
+  for step in 20..=100 {
+    criteria = Criteria { limit: 85, exchange_rate: Decibels.units(step) }
+    for tenths in 0..=1600 {
+      exact = F64(2).pow(35.0 + F64(tenths) / F64(step))
+      expect (F64(criteria.weight(Decibels.units(tenths))) / exact - 1.0).abs() < F64(2).powi(-35)
+    }
+  }
+}
+
+// So a weight's rounding can't change their order. Whole doublings only multiply the minutes.
+test "tasks that don't tie are at least 2^-30 apart" {
+  var nearest = 1.0
+  for steps in 20..=100 {
+    for step in 1..steps {
+      factor = F64(2).pow(F64(step) / F64(steps))
+      for minutes in 1..=1440 {
+        equal = F64(minutes) * factor
+        if equal < 1441.0 { nearest = min(nearest, (equal.round() / equal - 1.0).abs()) }
+      }
+    }
+  }
+
+  expect nearest > F64(2).powi(-30)
+}
+
 test "a dose is rounded up" {
   expect dose_text(0) == "0.0" and dose_text(1) == "0.1"
   expect dose_text(full_dose) == "100.0" and dose_text(full_dose + 1) == "100.1"
