@@ -1,7 +1,10 @@
+import unicode
+import extra/tui
 import ./change { Quieting }
 import ./comparison
-import ./driver { Driver, home, page_up, right }
+import ./driver { Driver, down, home, page_up, right }
 import ./samples { sheet_of }
+import ./sheet { Name, Sheet }
 import ./study { Study }
 
 // Returns the names that are drawn beside the first `count` jobs, whose shifts are 480 minutes.
@@ -80,4 +83,99 @@ test "names that differ in the middle can be told apart, and are exported whole"
   expect are_distinct(headings(edit user))
   expect comparison.to_csv(study)
     .contains("{welders[0]},{fans[0]},480,480\r\n{welders[1]},{fans[1]},")
+}
+
+// Each name is both a station and a job, which spends its shift there. A shift identifies its row.
+fn study_of(names: [Name]) -> Study {
+  var built = Sheet.new()
+  for name in names { built.add_station(name, 70) }
+  for at, name in names {
+    built.add_job(name, 301 + at)
+    built.set_minutes(at, at, 301 + at)
+  }
+
+  var study = Study(built)
+  study.try_change(:quiet(Quieting { station: 0, cut: 1 }))
+  study
+}
+
+// Each text that's been drawn, with the position of the name that it stood for.
+data Seen { jobs: Map<Text, Size> = Map(), stations: Map<Text, Size> = Map() }
+
+fn check_name(edit seen: Map<Text, Size>, drawn: Str, names: [Name], at: Size, room: Int) {
+  expect seen.get_or_insert(drawn, at) == at
+  if drawn == names[at] { return }
+
+  expect tui.display_width(names[at]) > room and drawn.contains("…")
+  readings = [unicode.name_key(drawn), unicode.name_key(drawn.replace("…", ""))]
+  for other, name in names {
+    expect other == at or not readings.has(unicode.name_key(name))
+  }
+}
+
+// Visits each job and station, as measured and with changes. Only two jobs are in view at a time.
+fn check_names(names: [Name], columns: Int) -> Seen {
+  var user = Driver(study_of(names), (columns, 14)), seen = Seen {}
+  for _ in 0..2 {
+    for at, heading in headings(edit user) { check_name(edit seen.stations, heading, names, at, 9) }
+
+    _ = user.press(home + down)
+    for at in 0..names.size {
+      screen = user.press(down + if at == 0 { "" } else { right })
+      row = screen.lines().first_where(line => line.contains(" {301 + at} ")) else panic("{screen}")
+      check_name(edit seen.jobs, row.cut_text(" {301 + at} ").0.trim(), names, at, 14)
+      check_name(edit seen.stations, (row.cut_text("within ").1 else ""), names, at, 14)
+    }
+
+    _ = user.press("\t")
+  }
+
+  seen
+}
+
+fn add_if_free(edit names: List<Name>, text: Str) {
+  name = Name.of(text.trim()) else return
+  if names.all(other => unicode.name_key(other) != unicode.name_key(name)) { names.push(name) }
+}
+
+const name_parts: [Str] = [
+  "",
+  " 1",
+  " 2",
+  " 12",
+  " Press operator",
+  " north",
+  " NORTH side",
+  "aaaaaaaaaaaaaaaa",
+  "a",
+  "-",
+  "…",
+  "[2]",
+  "é",
+  "冲压机操作员",
+]
+
+test "whatever their names, no two jobs or stations are drawn alike, or as another's name" (
+  stem: [u8; 4],
+  variations: [(u8, u8); 5],
+  extra_columns: u8,
+) {
+  set_time_limit(120s)
+
+  // Each name differs from the one before in one part, so they're hard to tell apart.
+  var names: List<Name> = ["Canteen"], parts = stem.map(part => name_parts[part % name_parts.size])
+  for (place, part) in variations {
+    parts[place % parts.size] = name_parts[part % name_parts.size]
+    add_if_free(edit names, parts.join(""))
+  }
+
+  columns = 80 + Int(extra_columns) % 64
+  seen = check_names(names, columns)
+
+  // A shortened name might itself be typed in as a name.
+  for drawn in [seen.jobs.keys().last(), seen.stations.keys().last()] {
+    add_if_free(edit names, drawn else panic("there's a name"))
+  }
+
+  _ = check_names(names, columns)
 }
