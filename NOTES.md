@@ -9,6 +9,7 @@
 6. A suggested change does what it says, and never puts a colleague over the limit.
 7. My sheet is never lost or overwritten without my being told.
 8. The largest contributor is the measured task that adds most by the formula, and the first of them in an exact tie.
+9. In a window of 80 columns or more, I can tell every job from every other, and every station from every other, by what the grid shows.
 
 ## Other rules
 - A new sheet starts at 85 dB(A) and 3 dB, a new job has a 480-minute shift, and suggestions quiet a station by 5 dB.
@@ -18,6 +19,7 @@
 - A job whose minutes don't add up is kept and saved. It has no dose, it can't swap tasks, and nothing is exported until it's mended.
 - Every dose is rounded up, even one with a `≥`, so measured tasks of 62.51% read as ≥62.6%.
 - No two jobs, and no two stations, share a name, whatever its case. Invisible characters count in a name, and names that differ only by those needn't look different.
+- Names are told apart across the whole sheet, in view or not, and a shortened one never reads as another's whole name. That never costs a station in view, or any part of a dose or a verdict. So if a narrow window, or doses in the billions of percent, leave no room under Largest for a name or its number, it's left out.
 - A job with an unmeasured task is shown as over the limit if its measured tasks alone are. A station where it spends no time doesn't count.
 - The changes that compete for "reduces it most" are quieting one station and swapping minutes with one other job. They're ranked for one job at a time, and cost isn't considered.
 - Quieting lowers one station's level for every job, and no other station's. An unmeasured station can't be quieted.

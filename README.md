@@ -27,6 +27,8 @@ Press `b` and Enter to try the best change, and then `e` and Enter to write comp
 
 The time allowed at a level is 480 minutes ÷ 2^((level − limit) ÷ halving). A dose is the sum, over the stations, of the time spent divided by the time allowed. A `≥` means that an unmeasured task is left out of it.
 
+A name that's too long for its column has a `…` for each part that's left out, and keeps what tells it from the others, as in `Pun…north` and `Pun…south`. If that can't be done in the room there is, it ends in its place on the sheet, so `Press…[3]` is the third job or station. Should that read as another name, the number goes up by the count of jobs or stations until it doesn't. Saved and exported names are whole.
+
 | Key | What it does |
 |-|-|
 | Arrows, Home, End, Page Up, Page Down | Move |
@@ -68,6 +70,7 @@ Each proof is about calls that return, and stops before the screen and the files
 
 ## What's only tested
 - The screen, its colors and the keys. Under random keys, every dose that's drawn is compared with the handbook's formula, and undo has to get back to the start. At every width, a dose is whole or left out, and a name in the grid that's cut is marked.
+- That no two jobs or stations are drawn alike. That's tried on generated names that differ in one part, at 80 columns or more, as measured and with changes.
 - Saving, including full disks, power cuts, a kill, a lost terminal, two copies editing one file, and another program overwriting or removing it. Under random edits and mishaps, the screen has to say NOT SAVED just when the file lacks the sheet.
 
 ## What's checked as it runs

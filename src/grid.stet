@@ -3,6 +3,7 @@ import unicode
 import extra/tui { Frame, Run, Style }
 import ./app { App }
 import ./dose { Verdict }
+import ./labels { Labels }
 import ./sheet { Job, Sheet }
 import ./summary { Summary }
 
@@ -35,16 +36,22 @@ pub fn draw(edit frame: Frame, state: App, shown: Sheet) {
   jobs = List.filled_by(end_job - first_job, row => Size(first_job + row))
 
   name_width = max(14, frame.columns / 6)
-  leading = job_columns(shown.jobs[first_job..end_job], name_width)
+  job_labels = Labels(shown.jobs.map(job => job.name))
+  station_labels = Labels(shown.stations.map(station => station.name))
+  leading = job_columns(shown.jobs[first_job..end_job], job_labels, name_width)
   summed = summaries(shown, jobs)
   results = result_columns(state, jobs, summed)
-  stations = List.filled_by(shown.stations.size, station => {
+  var stations = List.filled_by(shown.stations.size, station => {
     station_column(state, shown, jobs, station, max(9, frame.columns / 12))
   })
 
-  pinned = leading + results + [largest_column(summed, name_width)]
-  room = frame.columns - total_width(pinned) - 2
+  largest_width = room_for([largest_title] + summed.map(result => result.largest[..]), name_width)
+  room = frame.columns - total_width(leading + results) - (largest_width + 1) - 2
   (first, end) = window(stations.map(column => column.width + 1), cursor.station() else 0, room)
+  for station in first..end {
+    edit column = stations[station]
+    column.cells[0].text = station_labels.fit(shown.stations[station].name, column.width)
+  }
 
   var columns = leading + stations[first..end]
   if cursor.cell() is not none {
@@ -70,7 +77,7 @@ pub fn draw(edit frame: Frame, state: App, shown: Sheet) {
     frame.put(divider, row, if row == 2 { "┼" } else { "│" }, dim)
   }
 
-  largest = largest_column(summed, max(frame.columns - needed - 1, 0))
+  largest = largest_column(summed, station_labels, max(frame.columns - needed - 1, 0))
   _ = put_columns(edit frame, divider + 1, results + [largest])
 
   job_range = range_note("jobs", first_job, end_job, shown.jobs.size)
@@ -105,26 +112,40 @@ fn range_note(noun: Str, first: Size, end: Size, count: Size) -> Text {
   if end - first == count { "" } else { " {noun} {first + 1}–{end} of {count} " }
 }
 
-fn Column.new(title: Str, subtitle: Run, cells: List<Run>, is_number: Bool) -> Column {
+fn Column.new(
+  title: Str,
+  subtitle: Run,
+  cells: List<Run>,
+  is_number: Bool,
+  least_width: Size = 0,
+) -> Column {
   all = [Run { text: title, style: bold }, subtitle] + cells
   Column {
     cells: all,
-    width: all.map(cell => tui.display_width(cell.text)).max() else 0,
+    width: max(least_width, all.map(cell => tui.display_width(cell.text)).max() else 0),
     is_number,
   }
 }
 
 const no_subtitle = Run { text: "" }
+const largest_title = "Largest"
 
-fn job_columns(jobs: [Job], name_width: Size) -> List<Column> {
-  names = jobs.map(job => Run { text: tui.truncate(job.name, name_width) })
+// How wide a column of these names is, however they come to be shortened.
+fn room_for(names: [Str], most: Size) -> Size {
+  names.map(name => tui.display_width(tui.truncate(name, most))).max() else 0
+}
+
+fn job_columns(jobs: [Job], labels: Labels, name_width: Size) -> List<Column> {
+  width = room_for(jobs.map(job => job.name[..]), name_width)
+  names = jobs.map(job => Run { text: labels.fit(job.name, width) })
   shifts = jobs.map(job => Run { text: "{job.shift}" })
   [
-    Column("Job", no_subtitle, names, is_number: false),
+    Column("Job", no_subtitle, names, is_number: false, least_width: width),
     Column("Shift", Run { text: "dB(A)", style: dim }, shifts, is_number: true),
   ]
 }
 
+// The title is left blank, since shortening a name is only worth doing once it's in view.
 fn station_column(
   state: App,
   shown: Sheet,
@@ -151,7 +172,8 @@ fn station_column(
     if minutes == 0 { Run { text: "·", style: dim } } else { Run { text: "{minutes}" } }
   })
 
-  Column(tui.truncate(shown.stations[station].name, name_width), level, cells, is_number: true)
+  width = room_for([shown.stations[station].name], name_width)
+  Column("", level, cells, is_number: true, least_width: width)
 }
 
 fn result_columns(state: App, jobs: [Size], results: [Summary]) -> List<Column> {
@@ -166,9 +188,9 @@ fn result_columns(state: App, jobs: [Size], results: [Summary]) -> List<Column> 
   doses + [Column("Limit", no_subtitle, statuses, is_number: false)]
 }
 
-fn largest_column(results: [Summary], width: Size) -> Column {
-  names = results.map(result => Run { text: tui.truncate(result.largest, width) })
-  Column(tui.truncate("Largest", width), no_subtitle, names, is_number: false)
+fn largest_column(results: [Summary], labels: Labels, width: Size) -> Column {
+  names = results.map(result => Run { text: labels.fit(result.largest, width) })
+  Column(tui.truncate(largest_title, width), no_subtitle, names, is_number: false)
 }
 
 fn summaries(grid: Sheet, jobs: [Size]) -> List<Summary> {

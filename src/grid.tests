@@ -44,6 +44,7 @@ test "days can be told from nights, and north from south" {
   expect names[0].contains("days") and rows[0].starts_with("1087.6% OVER")
   expect names[1].contains("nights") and rows[1].starts_with("75.8% within")
   expect screen.lines()[1].contains("north") and screen.lines()[1].contains("south")
+  expect screen.contains("stations 1–2 of 3")
 }
 
 test "numbered machines can be told apart, as measured and with changes" {

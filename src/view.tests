@@ -216,7 +216,7 @@ fn two_stations(quiet: Str, loud: Str) -> Study {
 
 test "the window's edge doesn't turn the largest contributor into another station" {
   var user = Driver(two_stations("Line 1", "Line 12"), (44, 24))
-  expect line_of(user.press(""), "Operator").ends_with("OVER Line …")
+  expect line_of(user.press(""), "Operator").ends_with("OVER Lin…12")
 }
 
 test "the largest contributor's name is whole if there's room for it" {

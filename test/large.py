@@ -13,13 +13,15 @@ import time
 
 JOBS, STATIONS = 1000, 100
 
-# Every job visits every station, which gives the most swaps to consider.
+# Every job visits every station, which gives the most swaps to consider. The names are long and
+# alike, so each that's drawn has to be told from all the rest.
 random.seed(1)
 levels = [random.randint(600, 920) / 10 for _ in range(STATIONS)]
 jobs = []
 for number in range(JOBS):
     minutes = [random.randint(1, 9) for _ in range(STATIONS)]
-    jobs.append({"name": f"Job {number}", "shift": sum(minutes), "minutes": minutes})
+    name = f"Operator on line {number // 2} for the {['early', 'late'][number % 2]} shift"
+    jobs.append({"name": name, "shift": sum(minutes), "minutes": minutes})
 
 
 def percent(job, levels):
@@ -30,7 +32,7 @@ def percent(job, levels):
 # The cursor starts on the worst job, for which nearly everyone else is a partner to consider.
 jobs.sort(key=lambda job: -percent(job, levels))
 with open("factory.json", "w") as file:
-    stations = [{"name": f"S{at}", "level": level} for at, level in enumerate(levels)]
+    stations = [{"name": f"Punch press {at} west", "level": level} for at, level in enumerate(levels)]
     criteria = {"limit": 85, "exchange_rate": 3}
     json.dump({"sheet": {"criteria": criteria, "stations": stations, "jobs": jobs}}, file)
 
