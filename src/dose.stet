@@ -131,4 +131,10 @@ pub proof fn quiet_time_never_hides_a_loud_task(grid: Sheet, job: Job, station: 
   require task_exposure(grid, job, station) > full_dose
 
   claim verdict(of(grid, job)) is not :within
+
+  spec stations = range_list(0, grid.stations.size)
+  prove every at in stations { task_exposure(grid, job, at) >= 0 }
+  prove task_exposure(grid, job, station) <= total_exposure(grid, job) by {
+    sum_without(stations, station, at => task_exposure(grid, job, at))
+  }
 }
