@@ -58,6 +58,7 @@ pub fn of(grid: Sheet, job: Job) -> Dose? {
 
   var dose = Dose { exposure: 0, has_unmeasured_task: false, largest: none }, most: i128 = 0
   for station, minutes in job.minutes {
+    // Both cover the stations so far.
     invariant dose.exposure == range_list(0, station).sum(at => task_exposure(grid, job, at))
     invariant most == largest_weight(grid, job, dose.largest)
 
@@ -122,6 +123,7 @@ pub proof fn a_tie_goes_to_the_first(
     sound.weights_double_exactly(grid.criteria, louder, quieter, doublings)
   }
 
+  // They weigh the same, and the largest outweighs every task before it.
   prove task_weight(grid, job, loud) == task_weight(grid, job, long)
 }
 
@@ -133,7 +135,6 @@ pub proof fn quiet_time_never_hides_a_loud_task(grid: Sheet, job: Job, station: 
   claim verdict(of(grid, job)) is not :within
 
   spec stations = range_list(0, grid.stations.size)
-  prove every at in stations { task_exposure(grid, job, at) >= 0 }
   prove task_exposure(grid, job, station) <= total_exposure(grid, job) by {
     sum_without(stations, station, at => task_exposure(grid, job, at))
   }

@@ -94,10 +94,7 @@ pub proof fn weights_double_exactly(
 
   claim criteria.weight(louder) == criteria.weight(quieter) * (1 << doublings)
 
-  spec steps = criteria.exchange_rate.units
-  prove louder.units / steps == quieter.units / steps + doublings
-  prove louder.units % steps == quieter.units % steps
-  shift_of_sum(quieter.units / steps, doublings)
+  shift_of_sum(quieter.units / criteria.exchange_rate.units, doublings)
 }
 
 // Returns the share of a full dose in tenths of a percent, rounded up.
