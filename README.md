@@ -49,7 +49,7 @@ Each proof is about calls that return, and stops before the screen and the files
 
 **Doses**
 - A dose is the sum of each task's minutes times what a minute at its level counts for. That a minute counts for what the formula says, to within rounding, is only tested, at every level and halving for three limits, which is proved to cover the other limits.
-- The largest contributor is the first of the measured tasks with the most minutes times weight, and of two tasks that tie exactly by the formula, it's never the second. That the weights put all other tasks in the formula's order is only tested, at every level and halving.
+- Of two tasks that tie exactly by the formula, the second is never the largest contributor. It's the first measured task with the most minutes times a weight for its level. That the weights rank tasks as the formula does, when they don't tie, is only tested, at every level and halving.
 - A job has a dose just when its minutes add up exactly to its shift.
 - A job's result says "within" just when its minutes add up, all of its tasks are measured, and its dose is at most 100%. Its dose is rounded up to the next 0.1%, is above 100.0% just when the true one is, and has a `≥` just when a task is unmeasured. Of the verdicts, only "within" is green. Drawing each result in its own row, column and color is only tested.
 
