@@ -1,5 +1,8 @@
 # Notes
 
+## Open questions
+- Does the 10 dB that a plan takes for a blank include my own changes? It's taken to, like any other most that a station can lose. So after 4 dB by hand a plan takes 6 at most, after 12 it takes nothing, and a second plan never adds another 10.
+
 ## Rules that must always hold
 1. A job's dose is the sum of what each station adds by its time and its loudness together. Decibels are never averaged.
 2. A job gets a dose only when its minutes add up exactly to its shift.
@@ -10,24 +13,31 @@
 7. My sheet is never lost or overwritten without my being told.
 8. The largest contributor is the measured task that adds most by the formula, and the first of them in an exact tie.
 9. In a window of 80 columns or more, I can tell every job from every other, and every station from every other, by what the grid shows.
+10. A plan does what it shows. It leaves no job over that the allowed quieting could bring to 100% or less, and, except for those kept whole for a job that's out of reach, none of its cuts could be 0.1 dB smaller without putting another job over.
+11. No change, suggestion or plan takes more from a station than I've said it can lose, or swaps minutes at a kept station.
 
 ## Other rules
-- A new sheet starts at 85 dB(A) and 3 dB, a new job has a 480-minute shift, and suggestions quiet a station by 5 dB.
-- Decibels have at most one decimal place. A level is 0 to 160, the limit 50 to 120, and the halving 2 to 10. Minutes are whole, and a shift is 1 to 1,440. Anything else is refused, never rounded.
+- A new sheet starts at 85 dB(A) and 3 dB, a new job has a 480-minute shift, and suggestions quiet a station by 5 dB. A new station, or one in an old file, isn't kept, and the most it can lose is blank.
+- Decibels have at most one decimal place. A level, or the most that a station can lose, is 0 to 160, the limit 50 to 120, and the halving 2 to 10. Minutes are whole, and a shift is 1 to 1,440. Anything else is refused, never rounded.
 - The daily limit is a level for eight hours, whatever the shift.
 - All sound counts, with no threshold.
-- A job whose minutes don't add up is kept and saved. It has no dose, it can't swap tasks, and nothing is exported until it's mended.
+- A job whose minutes don't add up is kept and saved. It has no dose, it can't swap tasks, and nothing is exported or planned until it's mended.
 - Every dose is rounded up, even one with a `≥`, so measured tasks of 62.51% read as ≥62.6%.
 - No two jobs, and no two stations, share a name, whatever its case. Invisible characters count in a name, and names that differ only by those needn't look different.
 - Names are told apart across the whole sheet, in view or not, and a shortened one never reads as another's whole name. That never costs a station in view, or any part of a dose or a verdict. So if a narrow window, or doses in the billions of percent, leave no room under Largest for a name or its number, it's left out.
 - A job with an unmeasured task is shown as over the limit if its measured tasks alone are. A station where it spends no time doesn't count.
 - The changes that compete for "reduces it most" are quieting one station and swapping minutes with one other job. They're ranked for one job at a time, and cost isn't considered.
 - Quieting lowers one station's level for every job, and no other station's. An unmeasured station can't be quieted.
+- The most that a station can lose counts from its measured level, over all changes together. A suggestion takes what's left if that's less than its cut, and a larger cut by hand is refused, saying what's left. Blank holds nothing back, except in a plan.
+- A kept station can still be quieted, and its minutes can still be edited.
+- Both settings of the station that I'm on are shown, and never cost a station in view. They can be set for an unmeasured station, and while the changes are shown. They're saved, can be undone, and aren't exported.
 - A swap trades equal minutes. One made by hand may put a job over the limit or onto an unmeasured task, and its row then says so.
 - A suggested swap is between measured stations, with a colleague who is within the limit and has a lower dose. It's as long as best evens out their two doses, short of taking the colleague over. Each colleague's best swap is listed.
-- The panel suggests changes for the sheet that's shown. The list that `b` opens is always for the sheet with its changes.
+- The panel suggests changes for the sheet that's shown, so on the sheet as measured a station has all that it can lose left. The list that `b` opens is always for the sheet with its changes.
 - Changes apply in order, and each new one builds on the others. They're saved with the sheet. Cells can only be edited on the sheet as measured.
-- A change that stops fitting after an edit is left out, with a warning, and nothing is exported until it fits or is dropped. Removing a job or a station drops the changes that name it.
+- A change that stops fitting after an edit, or that a station's settings come to rule out, is left out, with a warning, and nothing is exported or planned until it fits or is dropped. Removing a job or a station drops the changes that name it.
+- A plan is for the sheet with my changes, whichever is shown. Its counts before the plan include them, and a job works where my swaps have put it. Only "measured above the limit" goes by the level before my changes, and a station that's just at the limit isn't above it.
+- A plan counts a job as its row would show it, so one that's over by its measured tasks counts as over, and not as unmeasured.
 - Undo goes back as far as the start of this run.
 - If the sheet can't be saved, or another program has changed its file, the screen says so within a few seconds, and quitting prints the sheet, as one line of JSON, and exits with 1, edit or no edit. There's no recovery file. A file that's been removed is written again by the next edit, and until then counts as changed. A file that isn't a valid sheet is refused and left alone.
 - A sheet that's a link leading out of the current folder is refused. The file itself has to be named.
