@@ -42,9 +42,14 @@ spec fn has_every_quieting(grid: Sheet, job: Job, cut: Cut, listed: [Suggestion]
 
 spec fn quieting_would_help(grid: Sheet, job: Job, station: Int, cut: Cut) -> Bool {
   level = grid.stations.get(station)?.level else return false
-  quieter = Level.of(level - cut) else return false
+  quieter = Level.of(level - usable_cut(grid, station, cut)) else return false
   (job.minutes.get(station) else 0) > 0
     and grid.criteria.intensity(quieter) < grid.criteria.intensity(level)
+}
+
+// The cut that was set, or what the station has left if that's less.
+spec fn usable_cut(grid: Sheet, station: Int, cut: Cut) -> Level {
+  if grid.stations.get(station)?.can_lose is some(left) and left < cut { left } else { cut }
 }
 
 spec fn exposure_at(grid: Sheet, job: Int) -> Int {
@@ -55,13 +60,13 @@ spec fn is_measured_at(grid: Sheet, job: Int) -> Bool {
   0 <= job < grid.jobs.size and dose.is_fully_measured(grid, grid.jobs[job])
 }
 
-// Returns the quieting by `cut` of each of the job's stations, and its best swap with each
+// Returns the quieting of each of the job's stations by up to `cut`, and its best swap with each
 // colleague, with the largest saving first. A job that has no dose gets none.
 pub fn for_job(grid: Sheet, job: Size, cut: Cut) -> List<Suggestion> {
   claim every at in 1..result.size { result[at - 1].saving >= result[at].saving }
   claim every found in result { is_good_advice(grid, job, found) }
   claim every found in result {
-    if found.change is :quiet(quieting) { quieting.cut == cut }
+    if found.change is :quiet(quieting) { quieting.cut == usable_cut(grid, quieting.station, cut) }
   }
 
   // No station is left out if quieting it would help.
@@ -114,7 +119,8 @@ fn measured_tasks(grid: Sheet, job: Job) -> List<Task> {
   tasks
 }
 
-fn quieting(grid: Sheet, task: Task, cut: Cut) -> Suggestion? {
+fn quieting(grid: Sheet, task: Task, wanted: Cut) -> Suggestion? {
+  cut = try Cut.of(min(grid.stations[task.station].can_lose else wanted, wanted))
   quieter = try Level.of(task.level - cut)
   saving = (task.intensity - grid.criteria.intensity(quieter)) * task.minutes
   if saving <= 0 { return none }

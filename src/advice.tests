@@ -15,6 +15,15 @@ test "quietings and swaps are ranked together" {
   expect listed(factory(), 0, 1)[0].starts_with("Swap 46 min")
 }
 
+test "a station is quieted by what it has left if that's less, and not at all if it has none" {
+  var grid = factory()
+  grid.set_can_lose(0, 3)
+  grid.set_can_lose(1, 0)
+  grid.set_can_lose(2, 6.1)
+  expect listed(grid, 0, 6).filter(line => line.starts_with("Quiet"))
+    == ["Quiet Press by 3.0 dB: 75.0", "Quiet Packing by 6.0 dB: 10.6"]
+}
+
 test "a swap evens out two doses when there's room for that" {
   grid = sheet_of([("Saw", 87), ("Office", 60)], [("Sawyer", [480, 0]), ("Clerk", [0, 480])])
   expect listed(grid, 0, 0.1)[0].starts_with("Swap 240 min")

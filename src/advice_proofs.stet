@@ -12,6 +12,7 @@ spec fn is_useful_quieting(grid: Sheet, job: Size, found: Suggestion) -> Bool {
   level = grid.stations.get(quieted.station)?.level else return false
   quieter = Level.of(level - quieted.cut) else return false
   job < grid.jobs.size
+    and found.change.fits(grid)
     and found.saving > 0
     and found.saving
       == (grid.criteria.intensity(level) - grid.criteria.intensity(quieter))

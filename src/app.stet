@@ -120,7 +120,7 @@ pub fn App.submit(edit self) {
       @edit_cell(none)
     }
     :quiet(_) | :swap(_) => @wants_changes_shown = true
-    :cell(_) | :limit | :exchange_rate | :suggested_cut => {}
+    :cell(_) | :limit | :exchange_rate | :suggested_cut | :can_lose(_) => {}
   }
 }
 
@@ -165,8 +165,15 @@ fn removal_notice(name: Str, before: Study, after: Study) -> Notice {
   :news("Removed {name}{changes}. Press u to undo.")
 }
 
+const no_station = "Move to a station's column first."
+
+pub fn App.ask_can_lose(edit self) {
+  station = @cursor.station() else return @warn(no_station)
+  @ask(:can_lose(station))
+}
+
 pub fn App.start_quieting(edit self) {
-  station = @cursor.station() else return @warn("Move to a station's column first.")
+  station = @cursor.station() else return @warn(no_station)
   if @study.sheet.stations[station].level is none { return @refuse(:unmeasured(station)) }
   @wants_changes_shown = true
   @ask(:quiet(station))

@@ -1,6 +1,6 @@
 // The changes that can be tried on a sheet.
 import json { Json }
-import ./sheet { Job, Minutes, Name, Sheet }
+import ./sheet { Job, Minutes, Name, Sheet, Station }
 import ./sound { Level }
 
 pub type Cut = Level where it > 0
@@ -26,6 +26,7 @@ pub Change is Json { tag = :member("type") }
 pub type Misfit =
   | unmeasured(station: Size)
   | too_quiet(station: Size)
+  | too_deep(station: Size, left: Level)
   | unbalanced(job: Size)
   | too_few_minutes(job: Size, station: Size)
 
@@ -79,15 +80,30 @@ pub spec fn Change.minutes_gained(self, job: Int, station: Int) -> Int {
   if (job == trade.job) == (station == trade.station) { -trade.minutes } else { trade.minutes }
 }
 
-// A station has to be measured and stay at 0 dB(A) or more, and each job in a swap has to add up
-// and have the minutes that it hands over.
+// A station has to be measured, stay at 0 dB(A) or more and lose no more than it can. Each job in a
+// swap has to add up and have the minutes that it hands over.
 pub spec fn Change.fits(self, grid: Sheet) -> Bool {
   @is_about(grid) and match self {
-    :quiet(quieting) =>
-      grid.stations[quieting.station].level is some(level) and quieting.cut.units <= level.units
+    :quiet(quieting) => can_take(grid.stations[quieting.station], quieting.cut.units)
     :swap(trade) => can_give(grid.jobs[trade.job], trade.station, trade.minutes)
       and can_give(grid.jobs[trade.other_job], trade.other_station, trade.minutes)
   }
+}
+
+pub spec fn can_take(station: Station, tenths: Int) -> Bool {
+  station.level is some(level)
+    and tenths <= level.units
+    and if station.can_lose is some(most) { tenths <= most.units }
+}
+
+// Whether the station's level, and what it can lose, have both gone down by this much.
+pub spec fn has_lost(before: Station, after: Station, tenths: Int) -> Bool {
+  (if before.level is some(level) { after.level?.units == level.units - tenths })
+    and if before.can_lose is some(most) {
+      after.can_lose?.units == most.units - tenths
+    } else {
+      after.can_lose is none
+    }
 }
 
 spec fn can_give(job: Job, station: Int, minutes: Int) -> Bool {
@@ -98,9 +114,7 @@ spec fn can_give(job: Job, station: Int, minutes: Int) -> Bool {
 pub spec fn Change.turns(self, before: Sheet, after: Sheet) -> Bool {
   is_same_factory(before, after)
     and every station in 0..before.stations.size {
-      if before.stations[station].level is some(level) {
-        after.stations[station].level?.units == level.units - @cut_at(station)
-      }
+      has_lost(before.stations[station], after.stations[station], @cut_at(station))
     }
     and every job in 0..before.jobs.size {
       every station in 0..before.stations.size {
@@ -110,7 +124,7 @@ pub spec fn Change.turns(self, before: Sheet, after: Sheet) -> Bool {
     }
 }
 
-// Whether two sheets differ only in their jobs' minutes and their measured stations' levels.
+// Whether two sheets differ only in their jobs' minutes and in how far stations are quieted.
 pub spec fn is_same_factory(before: Sheet, after: Sheet) -> Bool {
   after.criteria == before.criteria
     and after.stations.size == before.stations.size
@@ -169,8 +183,12 @@ spec fn minutes_worked(grid: Sheet, station: Int) -> Int {
 
 fn Quieting.apply(self, edit grid: Sheet) {
   level = grid.stations[@station].level else fail Misfit.unmeasured(@station)
+  can_lose = grid.stations[@station].can_lose
+  if can_lose is some(left) and @cut > left { fail Misfit.too_deep(@station, left) }
   quieter = Level.of(level - @cut) else fail Misfit.too_quiet(@station)
+
   grid.set_level(@station, quieter)
+  if can_lose is some(left) { grid.set_can_lose(@station, Level(left - @cut)) }
 }
 
 fn Swap.apply(self, edit grid: Sheet) {
@@ -233,6 +251,7 @@ pub fn Misfit.describe(self, grid: Sheet) -> Text {
   match self {
     :unmeasured(station) => "{grid.stations[station].name} hasn't been measured"
     :too_quiet(station) => "{grid.stations[station].name} can't go below 0 dB(A)"
+    :too_deep(station, left) => "{grid.stations[station].name} has {left} dB left to lose"
     :unbalanced(job) => "{grid.jobs[job].name}'s minutes don't add up to the shift"
     :too_few_minutes(job, station) =>
       "{grid.jobs[job].name} has too few minutes at {grid.stations[station].name}"

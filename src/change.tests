@@ -20,6 +20,19 @@ test "a station can't be quieted if it's unmeasured, or to below nothing" {
   expect grid.stations[0].level == 0
 }
 
+test "quieting uses up what a station can lose, and a refusal says what's left" {
+  var grid = factory()
+  grid.set_can_lose(0, 7)
+  Change.quiet(Quieting { station: 0, cut: 5 }).apply(edit grid)
+  expect Change.quiet(Quieting { station: 0, cut: each(2.1, 95) }).apply(edit grid) fails :too_deep(
+    0,
+    2,
+  )
+
+  Change.quiet(Quieting { station: 0, cut: 2 }).apply(edit grid)
+  expect grid.stations[0].level == 87 and grid.stations[0].can_lose == 0
+}
+
 test "a swap trades equal minutes, up to all that a job has" {
   var grid = factory()
   expect press_for_packing(91).apply(edit grid) fails :too_few_minutes(0, 0)

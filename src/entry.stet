@@ -15,6 +15,7 @@ pub type Question =
   | limit
   | exchange_rate
   | suggested_cut
+  | can_lose(station: Size)
   | quiet(station: Size)
   | swap(longest: Swap)
 
@@ -33,6 +34,7 @@ pub fn Question.wording(self, study: Study) -> Text {
     :limit => "Daily limit, in dB(A) for 8 hours"
     :exchange_rate => "Increase in dB that halves the allowed time"
     :suggested_cut => "Decibels by which suggestions quiet a station"
+    :can_lose(station) => "Most dB that {stations[station].name} can lose in all"
     :quiet(station) => "Decibels to quiet {stations[station].name} by"
     :swap(longest) => "Minutes to swap, up to {longest.minutes}"
   }
@@ -46,12 +48,14 @@ pub fn Question.default_answer(self, study: Study) -> Text {
     :limit => "{study.sheet.criteria.limit}"
     :exchange_rate => "{study.sheet.criteria.exchange_rate}"
     :suggested_cut | :quiet(_) => "{study.cut}"
+    :can_lose(_) => unknown
     :swap(longest) => "{longest.minutes}"
     :cell(_) | :new_job | :new_station => ""
   }
 }
 
 const unmeasured = "unmeasured"
+const unknown = "unknown"
 
 // Returns what the cell holds, as it would be typed.
 pub fn cell_text(grid: Sheet, cell: Cell) -> Text {
@@ -78,6 +82,7 @@ pub fn Question.answer(self, edit study: Study, typed: Str) {
     :exchange_rate =>
       study.set_criteria(Criteria { ..criteria, exchange_rate: read_exchange_rate(text) })
     :suggested_cut => study.cut = read_cut(text)
+    :can_lose(station) => study.set_can_lose(station, read_can_lose(text))
     :quiet(station) => study.try_change(:quiet(Quieting { station, cut: read_cut(text) }))
     :swap(longest) => study.try_change(:swap(Swap { ..longest, minutes: read_swap_minutes(text) }))
   } catch e {
@@ -135,6 +140,12 @@ fn read_exchange_rate(text: Str) -> ExchangeRate {
 
 fn read_cut(text: Str) -> Cut {
   Cut.of(read_decibels(text)) else fail Refusal { message: "A cut has to be from 0.1 to 160 dB." }
+}
+
+fn read_can_lose(text: Str) -> Level? {
+  if text == unknown or text == "?" { return none }
+  Level.of(read_decibels(text))
+    else fail Refusal { message: "The most it can lose has to be from 0 to 160 dB, or blank." }
 }
 
 fn read_swap_minutes(text: Str) -> SwapMinutes {

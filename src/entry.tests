@@ -21,6 +21,13 @@ test "a blank level is unmeasured, which isn't 0 dB(A)" {
   expect answered(:cell(:level(0)), "0").sheet.stations[0].level == 0
 }
 
+test "a blank for what a station can lose is unknown, which isn't 0 dB" {
+  (typed, most): (Str, Level?) = each(("", none), ("?", none), ("0", 0), ("4.9", 4.9), ("160", 160))
+  var study = answered(:can_lose(3), "7")
+  Question.can_lose(3).answer(edit study, typed)
+  expect study.sheet.stations.map(station => station.can_lose) == [none, none, none, most]
+}
+
 test "blank minutes are none" {
   expect answered(:cell(:minutes(0, 0)), "").sheet.jobs[0].minutes == [0, 120, 270, 0]
 }
@@ -42,6 +49,9 @@ test "what's out of range or would need rounding is refused" {
     (:limit, "49.9"),
     (:exchange_rate, "0"),
     (:suggested_cut, "0"),
+    (:can_lose(0), "160.1"),
+    (:can_lose(0), "-0.1"),
+    (:can_lose(0), "4.05"),
     (:quiet(0), "-3"),
     (:swap(Swap { job: 0, station: 0, other_job: 1, other_station: 2, minutes: 90 }), "0"),
     (:new_job, ""),

@@ -24,6 +24,8 @@ const commands: [Str] = [
   "l80\r",
   "h5\r",
   "d2\r",
+  "x7\r",
+  "x\r",
   "sLathe\r",
   "jWelder\r",
   "0\r",

@@ -25,6 +25,11 @@ pub fn factory() -> Sheet {
   )
 }
 
+// The README's example, with the press, the grinder, packing, the boiler and the canteen.
+pub fn example() -> Study { Study.from_json(example_file) }
+
+const example_file: [u8] = embed "../examples/factory.json"
+
 // The press is 6 dB quieter, and the packer takes on the operator's sawing, which leaves the
 // operator with 57.8% of a dose and the packer with 68.8%.
 pub fn improved_factory() -> Study {

@@ -14,8 +14,9 @@ fn is_name(text: Str) -> Bool {
   not unicode.trim(text).is_empty() and not text.char_list().any(char => char.is_unsafe_to_print())
 }
 
-// `level` is none until the station has been measured.
-pub data Station { name: Name, level: Level? = none }
+// `level` is none until the station has been measured. `can_lose` is the most that can be taken off
+// that level, if it's known, so quieting lowers both.
+pub data Station { name: Name, level: Level? = none, can_lose: Level? = none }
 
 pub fn Station.level_text(self) -> Text { @level.map(level => "{level}") else "unmeasured" }
 
@@ -89,6 +90,10 @@ pub fn Sheet.remove_station(edit self, station: Size) {
 pub fn Sheet.remove_job(edit self, job: Size) { _ = @jobs.remove(job) }
 
 pub fn Sheet.set_level(edit self, station: Size, level: Level?) { @stations[station].level = level }
+
+pub fn Sheet.set_can_lose(edit self, station: Size, most: Level?) {
+  @stations[station].can_lose = most
+}
 
 pub fn Sheet.set_shift(edit self, job: Size, shift: Shift) { @jobs[job].shift = shift }
 

@@ -65,8 +65,10 @@ spec fn fits_after(grid: Sheet, earlier: [Change], next: Change) -> Bool {
   decreases (earlier.size, 2)
 
   next.is_about(grid) and match next {
-    :quiet(quieting) => grid.stations[quieting.station].level is some(level)
-      and total_cut(grid, earlier, quieting.station) + quieting.cut.units <= level.units
+    :quiet(quieting) => change.can_take(
+      grid.stations[quieting.station],
+      total_cut(grid, earlier, quieting.station) + quieting.cut.units,
+    )
     :swap(trade) => can_give_after(grid, earlier, trade.job, trade.station, trade.minutes)
       and can_give_after(grid, earlier, trade.other_job, trade.other_station, trade.minutes)
   }
@@ -94,9 +96,11 @@ spec fn can_give_after(
 spec fn has_changes(before: Sheet, changes: [Change], after: Sheet) -> Bool {
   change.is_same_factory(before, after)
     and every station in 0..before.stations.size {
-      if before.stations[station].level is some(level) {
-        after.stations[station].level?.units == level.units - total_cut(before, changes, station)
-      }
+      change.has_lost(
+        before.stations[station],
+        after.stations[station],
+        total_cut(before, changes, station),
+      )
     }
     and every job in 0..before.jobs.size {
       every station in 0..before.stations.size {
@@ -116,6 +120,13 @@ pub fn Study.outcome(self) -> Outcome {
   }
 
   claim change.has_same_work(@sheet, result.sheet)
+
+  // However many changes there are, no station loses more than it can.
+  claim every at, station in @sheet.stations {
+    if station.level is some(level) and station.can_lose is some(most) {
+      result.sheet.stations[at].level is some(quieter) and level.units - quieter.units <= most.units
+    }
+  }
 
   var outcome = Outcome { sheet: @sheet, misfits: [] }
   for done, tried in @changes {
@@ -161,6 +172,10 @@ pub fn Study.drop_change(edit self, at: Size) {
 pub fn Study.set_criteria(edit self, criteria: Criteria) { @sheet.criteria = criteria }
 
 pub fn Study.set_level(edit self, station: Size, level: Level?) { @sheet.set_level(station, level) }
+
+pub fn Study.set_can_lose(edit self, station: Size, most: Level?) {
+  @sheet.set_can_lose(station, most)
+}
 
 pub fn Study.set_shift(edit self, job: Size, shift: Shift) { @sheet.set_shift(job, shift) }
 

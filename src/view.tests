@@ -1,6 +1,6 @@
 import ./change { Quieting }
 import ./driver { Driver, delete, down, end, escape, home, left, line_of, right, up }
-import ./samples { factory, improved_factory, sheet_of }
+import ./samples { example, factory, improved_factory, sheet_of }
 import ./sheet { Minutes, Sheet }
 import ./sound { Criteria, Level }
 import ./study { Study }
@@ -142,6 +142,8 @@ test "a change that can't be made says why" {
   (keys, reason): (Text, Str) = each(
     (end + "m", "Boiler hasn't been measured."),
     (home + "m", "Move to a station's column first."),
+    (home + "x", "Move to a station's column first."),
+    ("x0\rm\r", "Press has 0.0 dB left to lose."),
     ("m95\r", "Press can't go below 0 dB(A)."),
     (down + "w", "Packer has too few minutes at Press."),
     ("w" + right + "\r", "Choose another job's minutes at another station."),
@@ -150,6 +152,22 @@ test "a change that can't be made says why" {
   )
   var user = Driver(Study(factory()))
   expect user.press(keys).contains(reason) and user.state.study.changes.is_empty()
+}
+
+test "what a station can lose counts over all changes, and rules out one that's too deep" {
+  var user = Driver(example())
+  expect line_of(user.press("x7\rm5\rb"), "│ Quiet Press") == "│ Quiet Press by 2.0 dB to 73.9% │"
+  expect user.press(escape + "m2.1\r").contains("Press has 2.0 dB left to lose.")
+
+  var screen = user.press(escape + "x4.9\r")
+  expect screen.contains("1 change no longer fits")
+  expect line_of(screen, "Operator").contains("│ 234.2% 234.2% OVER")
+  expect user.press("e").contains("Can't export yet: change 1 no longer fits.")
+  expect user.press("c").contains("Left out: Press has 4.9 dB left to lose")
+
+  screen = user.press(escape + "u")
+  expect not screen.contains("no longer fits")
+  expect line_of(screen, "Operator").contains("│ 234.2% 97.2% within")
 }
 
 test "the changed sheet can't be edited" {
@@ -256,7 +274,7 @@ test "what's typed can be seen, whatever the question, in any window that shows 
   var study = Study(factory())
   study.rename_job(0, "Hydraulic press operator on the night shift, at weekends")
   var user = Driver(study, (each(30..90), 24))
-  keys = each("\r\x15", left + "\r\x15", up + "\r\x15", "s", "j", "l", "h", "d", "m", "e")
+  keys = each("\r\x15", left + "\r\x15", up + "\r\x15", "s", "j", "l", "h", "d", "x", "m", "e")
   expect user.press("{keys}123.4").contains("123.4")
 }
 
