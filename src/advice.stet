@@ -10,7 +10,7 @@ import ./sound { Exposure, Intensity, Level, full_dose }
 pub data Suggestion { change: Change, saving: Exposure }
 
 // Time that a job spends at a measured station.
-data Task { station: Size, minutes: Minutes, level: Level, intensity: Intensity }
+data Task { station: Size, minutes: Minutes, level: Level, intensity: Intensity, is_kept: Bool }
 
 // A suggestion can be tried, takes just its saving off the job's dose, and harms nobody.
 spec fn is_good_advice(grid: Sheet, job: Size, found: Suggestion) -> Bool {
@@ -98,6 +98,7 @@ spec fn is_task_of(grid: Sheet, job: Job, task: Task) -> Bool {
   task.station < min(grid.stations.size, job.minutes.size)
     and 0 < task.minutes == job.minutes[task.station]
     and grid.stations[task.station].level == task.level
+    and grid.stations[task.station].is_kept == task.is_kept
     and task.intensity == grid.criteria.intensity(task.level)
 }
 
@@ -112,7 +113,8 @@ fn measured_tasks(grid: Sheet, job: Job) -> List<Task> {
   var tasks = List<Task>()
   for station, minutes in job.minutes {
     if minutes > 0 and grid.stations[station].level is some(level) {
-      tasks.push(Task { station, minutes, level, intensity: grid.criteria.intensity(level) })
+      (intensity, is_kept) = (grid.criteria.intensity(level), grid.stations[station].is_kept)
+      tasks.push(Task { station, minutes, level, intensity, is_kept })
     }
   }
 
@@ -138,12 +140,13 @@ fn best_swap(grid: Sheet, job: Size, own: Exposure, tasks: [Task], colleague: Si
 
   var best: Suggestion? = none
   for taken in measured_tasks(grid, grid.jobs[colleague]) {
+    if taken.is_kept { continue }
     for given in tasks {
       per_minute = given.intensity - taken.intensity
       available = min(given.minutes, taken.minutes)
 
       // Most pairs couldn't win even if all of their minutes were swapped, and dividing is slow.
-      if per_minute * available <= (best?.saving else 0) { continue }
+      if per_minute * available <= (best?.saving else 0) or given.is_kept { continue }
 
       minutes = minutes_to_swap(own, theirs.exposure, per_minute, available)
       saving = per_minute * minutes

@@ -82,6 +82,7 @@ fn best_saving_by_trial(grid: Sheet, other_job: Size) -> Exposure {
 test "each suggestion saves what it says, harms nobody, and no better swap is missed" (
   levels: [Loudness; 3],
   times: [(Quarter, Quarter); 3],
+  kept: u8,
 ) {
   var grid = Sheet.new()
   for at, tenths in levels { grid.add_station("Station {at}", Decibels.units(tenths)) }
@@ -89,6 +90,9 @@ test "each suggestion saves what it says, harms nobody, and no better swap is mi
     grid.add_job("Job {job}", 240)
     for at, minutes in [first, second, 240 - first - second] { grid.set_minutes(job, at, minutes) }
   }
+
+  // Half of the sheets have a kept station.
+  if kept % 6 < 3 { grid.set_kept(kept % 6, true) }
 
   var savings: List<Exposure> = [0, 0, 0]
   for found in for_job(grid, 0, 5) {

@@ -172,6 +172,13 @@ pub fn App.ask_can_lose(edit self) {
   @ask(:can_lose(station))
 }
 
+pub fn App.toggle_kept(edit self) {
+  station = @cursor.station() else return @warn(no_station)
+  var edited = @study
+  edited.set_kept(station, not @study.sheet.stations[station].is_kept)
+  @replace_study(edited)
+}
+
 pub fn App.start_quieting(edit self) {
   station = @cursor.station() else return @warn(no_station)
   if @study.sheet.stations[station].level is none { return @refuse(:unmeasured(station)) }

@@ -27,6 +27,7 @@ pub type Misfit =
   | unmeasured(station: Size)
   | too_quiet(station: Size)
   | too_deep(station: Size, left: Level)
+  | kept(station: Size)
   | unbalanced(job: Size)
   | too_few_minutes(job: Size, station: Size)
 
@@ -81,11 +82,12 @@ pub spec fn Change.minutes_gained(self, job: Int, station: Int) -> Int {
 }
 
 // A station has to be measured, stay at 0 dB(A) or more and lose no more than it can. Each job in a
-// swap has to add up and have the minutes that it hands over.
+// swap has to add up and have the minutes that it hands over, at a station that isn't kept.
 pub spec fn Change.fits(self, grid: Sheet) -> Bool {
   @is_about(grid) and match self {
     :quiet(quieting) => can_take(grid.stations[quieting.station], quieting.cut.units)
-    :swap(trade) => can_give(grid.jobs[trade.job], trade.station, trade.minutes)
+    :swap(trade) => not trade.touches_kept_station(grid)
+      and can_give(grid.jobs[trade.job], trade.station, trade.minutes)
       and can_give(grid.jobs[trade.other_job], trade.other_station, trade.minutes)
   }
 }
@@ -104,6 +106,10 @@ pub spec fn has_lost(before: Station, after: Station, tenths: Int) -> Bool {
     } else {
       after.can_lose is none
     }
+}
+
+pub spec fn Swap.touches_kept_station(self, grid: Sheet) -> Bool {
+  grid.stations.get(@station)?.is_kept == true or grid.stations.get(@other_station)?.is_kept == true
 }
 
 spec fn can_give(job: Job, station: Int, minutes: Int) -> Bool {
@@ -132,6 +138,7 @@ pub spec fn is_same_factory(before: Sheet, after: Sheet) -> Bool {
     and every at, station in before.stations {
       after.stations[at].name == station.name
         and (after.stations[at].level is none) == (station.level is none)
+        and after.stations[at].is_kept == station.is_kept
     }
     and every at, job in before.jobs {
       after.jobs[at].name == job.name and after.jobs[at].shift == job.shift
@@ -204,6 +211,7 @@ fn check_can_give(grid: Sheet, job: Size, station: Size, minutes: Minutes) {
 
 // Returns the most that a job could hand over at a station, or fails if that's nothing.
 pub fn minutes_to_give(grid: Sheet, job: Size, station: Size) -> SwapMinutes {
+  if grid.stations[station].is_kept { fail Misfit.kept(station) }
   if grid.jobs[job].minutes_left() != 0 { fail Misfit.unbalanced(job) }
   SwapMinutes.of(grid.jobs[job].minutes[station]) else fail Misfit.too_few_minutes(job, station)
 }
@@ -252,6 +260,7 @@ pub fn Misfit.describe(self, grid: Sheet) -> Text {
     :unmeasured(station) => "{grid.stations[station].name} hasn't been measured"
     :too_quiet(station) => "{grid.stations[station].name} can't go below 0 dB(A)"
     :too_deep(station, left) => "{grid.stations[station].name} has {left} dB left to lose"
+    :kept(station) => "{grid.stations[station].name} is kept, so its minutes can't be swapped"
     :unbalanced(job) => "{grid.jobs[job].name}'s minutes don't add up to the shift"
     :too_few_minutes(job, station) =>
       "{grid.jobs[job].name} has too few minutes at {grid.stations[station].name}"

@@ -51,6 +51,15 @@ test "the other job needs the minutes too, and both have to add up" {
   expect press_for_packing(10).apply(edit grid) fails :unbalanced(job)
 }
 
+test "a swap neither gives nor takes minutes at a kept station, which can still be quieted" {
+  var grid = factory()
+  station: Size = each(0, 2)
+  grid.set_kept(station, true)
+  expect press_for_packing(1).apply(edit grid) fails :kept(_)
+  Change.quiet(Quieting { station, cut: 5 }).apply(edit grid)
+  expect grid.jobs == factory().jobs
+}
+
 test "changes and refusals are described by name" {
   grid = factory()
   expect press_for_packing(30).describe(grid)

@@ -26,6 +26,7 @@ const commands: [Str] = [
   "d2\r",
   "x7\r",
   "x\r",
+  "k",
   "sLathe\r",
   "jWelder\r",
   "0\r",

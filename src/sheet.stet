@@ -15,8 +15,13 @@ fn is_name(text: Str) -> Bool {
 }
 
 // `level` is none until the station has been measured. `can_lose` is the most that can be taken off
-// that level, if it's known, so quieting lowers both.
-pub data Station { name: Name, level: Level? = none, can_lose: Level? = none }
+// that level, if it's known, so quieting lowers both. Minutes at a kept station aren't swapped.
+pub data Station {
+  name: Name,
+  level: Level? = none,
+  can_lose: Level? = none,
+  is_kept: Bool = false,
+}
 
 pub fn Station.level_text(self) -> Text { @level.map(level => "{level}") else "unmeasured" }
 
@@ -93,6 +98,10 @@ pub fn Sheet.set_level(edit self, station: Size, level: Level?) { @stations[stat
 
 pub fn Sheet.set_can_lose(edit self, station: Size, most: Level?) {
   @stations[station].can_lose = most
+}
+
+pub fn Sheet.set_kept(edit self, station: Size, is_kept: Bool) {
+  @stations[station].is_kept = is_kept
 }
 
 pub fn Sheet.set_shift(edit self, job: Size, shift: Shift) { @jobs[job].shift = shift }

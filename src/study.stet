@@ -69,7 +69,8 @@ spec fn fits_after(grid: Sheet, earlier: [Change], next: Change) -> Bool {
       grid.stations[quieting.station],
       total_cut(grid, earlier, quieting.station) + quieting.cut.units,
     )
-    :swap(trade) => can_give_after(grid, earlier, trade.job, trade.station, trade.minutes)
+    :swap(trade) => not trade.touches_kept_station(grid)
+      and can_give_after(grid, earlier, trade.job, trade.station, trade.minutes)
       and can_give_after(grid, earlier, trade.other_job, trade.other_station, trade.minutes)
   }
 }
@@ -128,6 +129,15 @@ pub fn Study.outcome(self) -> Outcome {
     }
   }
 
+  // And nobody's minutes at a kept station are touched.
+  claim every at, station in @sheet.stations {
+    every job in 0..@sheet.jobs.size {
+      if station.is_kept {
+        result.sheet.jobs[job].minutes[at] == @sheet.jobs[job].minutes[at]
+      }
+    }
+  }
+
   var outcome = Outcome { sheet: @sheet, misfits: [] }
   for done, tried in @changes {
     invariant has_changes(@sheet, @changes[..done], outcome.sheet)
@@ -176,6 +186,8 @@ pub fn Study.set_level(edit self, station: Size, level: Level?) { @sheet.set_lev
 pub fn Study.set_can_lose(edit self, station: Size, most: Level?) {
   @sheet.set_can_lose(station, most)
 }
+
+pub fn Study.set_kept(edit self, station: Size, is_kept: Bool) { @sheet.set_kept(station, is_kept) }
 
 pub fn Study.set_shift(edit self, job: Size, shift: Shift) { @sheet.set_shift(job, shift) }
 

@@ -1,5 +1,5 @@
 import ./change { Quieting, Swap }
-import ./samples { factory, improved_factory }
+import ./samples { example, factory, improved_factory }
 
 fn described(study: Study) -> List<Text> { study.changes.map(tried => tried.describe(study.sheet)) }
 
@@ -44,6 +44,18 @@ test "a study reads back as it was written" {
   expect Study.from_json(improved_factory().to_json()) == improved_factory()
 }
 
+test "a station's settings are saved, and an old file's or a new station's are blank" {
+  var study = example()
+  study.add_station("Lathe", 90)
+  expect study.sheet.stations.all(station => station.can_lose is none and not station.is_kept)
+
+  study.set_can_lose(0, 7)
+  study.set_can_lose(1, 0)
+  study.set_kept(4, true)
+  study.try_change(:quiet(Quieting { station: 0, cut: 5 }))
+  expect Study.from_json(study.to_json()) == study and study.sheet.stations[0].can_lose == 7
+}
+
 test "a file that was edited into nonsense is refused" {
   saved = json.encode(improved_factory())
   (good, bad) = each(
@@ -51,6 +63,7 @@ test "a file that was edited into nonsense is refused" {
     ("[90,120,270,0]", "[90,120,-270,0]"),
     (`"level":94.0`, `"level":940`),
     (`"level":94.0`, `"levl":94.0`),
+    (`"level":94.0`, `"level":94.0,"can_lose":-1`),
     (`"exchange_rate":3.0`, `"exchange_rate":0`),
     (`"other_job":1`, `"other_job":0`),
     (`"Saw"`, `" "`),

@@ -92,6 +92,7 @@ fn browse(edit state: App) {
   if ui.is_pressed(:char('l')) { state.ask(:limit) }
   if ui.is_pressed(:char('h')) { state.ask(:exchange_rate) }
   if ui.is_pressed(:char('x')) { state.ask_can_lose() }
+  if ui.is_pressed(:char('k')) { state.toggle_kept() }
   if ui.is_pressed(:char('m')) { state.start_quieting() }
   if ui.is_pressed(:char('w')) { state.start_swap() }
   if ui.is_pressed(:char('b')) { state.list_suggestions() }
@@ -154,6 +155,7 @@ const key_guide: [(Str, Str)] = [
   ("l", "Set the daily limit, in dB(A) for 8 hours."),
   ("h", "Set the increase in dB that halves the allowed time."),
   ("x", "Set the most dB that this station can lose, or blank if unknown."),
+  ("k", "Mark or unmark this station as kept, so that no swap touches it."),
   ("b", "List the best changes for this job, and try one."),
   ("d", "Set how many dB those suggestions quiet a station by."),
   ("m", "Try quieting the machine in this column."),

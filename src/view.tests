@@ -143,6 +143,7 @@ test "a change that can't be made says why" {
     (end + "m", "Boiler hasn't been measured."),
     (home + "m", "Move to a station's column first."),
     (home + "x", "Move to a station's column first."),
+    (home + "k", "Move to a station's column first."),
     ("x0\rm\r", "Press has 0.0 dB left to lose."),
     ("m95\r", "Press can't go below 0 dB(A)."),
     (down + "w", "Packer has too few minutes at Press."),
@@ -168,6 +169,30 @@ test "what a station can lose counts over all changes, and rules out one that's 
   screen = user.press(escape + "u")
   expect not screen.contains("no longer fits")
   expect line_of(screen, "Operator").contains("│ 234.2% 97.2% within")
+}
+
+test "a kept station is left out of suggested swaps, but can still be quieted" {
+  var user = Driver(example())
+  screen = user.press(end + "k" + home + "b")
+  expect line_of(screen, "│ Swap 27")
+    == "│ Swap 27 min of Operator's Press for Foreman's Packing to 190.3% │"
+  expect screen.contains("Quiet Canteen by 5.0 dB") and not screen.contains("'s Canteen")
+}
+
+test "a swap by hand is refused if either task is at a kept station" {
+  press_for_canteen = home + right + right + "w" + down.repeat(4) + end + "\r"
+  var user = Driver(example())
+  screen = user.press(end + "k" + each(press_for_canteen, "w"))
+  expect screen.contains("Canteen is kept, so its minutes can't be swapped.")
+  expect user.state.mode is not :asking(_) and user.state.study.changes.is_empty()
+}
+
+test "keeping a station leaves out a swap that was made there, until it's unmarked or undone" {
+  var user = Driver(improved_factory())
+  expect user.press("\t" + right + each("", right) + "k").contains("1 change no longer fits")
+  expect user.press("c").contains(" is kept, so its minutes can't be swapped")
+  expect not user.press(escape + each("k", "u")).contains("no longer fits")
+  expect user.state.study == improved_factory()
 }
 
 test "the changed sheet can't be edited" {
