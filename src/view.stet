@@ -1,6 +1,6 @@
 // What the screen shows, and what each key does.
 import extra/term_ui as ui
-import extra/tui { Style }
+import extra/tui { Run, Style }
 import ./advice_view
 import ./app { App }
 import ./changes_view
@@ -9,7 +9,7 @@ import ./export_file { Request, Result }
 import ./export_view
 import ./grid
 import ./keys
-import ./sheet { Sheet }
+import ./sheet { Sheet, Station }
 
 const alarm = Style { color: :red, bold: true }
 
@@ -33,7 +33,7 @@ pub fn show(edit state: App, write_export: fn(Request) -> Result) {
     }
 
     changes_view.misfit_warning(state)
-    notice_line(state, shown)
+    status_line(state, shown)
     match state.mode {
       :browsing => browse(edit state)
       :asking(question) => ask(edit state, question)
@@ -63,12 +63,35 @@ fn title_bar(state: App) {
   })
 }
 
+// The station's settings share a row with the notice, so that they don't cost a job in view. They
+// go below one that would have to be cut for them.
+fn status_line(state: App, shown: Sheet) {
+  message = notice(state, shown)
+  wraps = state.notice is not none
+  station = state.cursor.station() else return ui.styled_text([message], wraps)
+  settings = settings_text(state.study.sheet.stations[station])
+  ui.with_size(height: :fit, children: (columns, _) => {
+    spare = columns - tui.display_width(message.text) - tui.display_width(settings)
+    if spare >= 2 {
+      ui.styled_text([message, Run { text: " ".repeat(spare) + settings }], wraps: false)
+    } else {
+      ui.styled_text([message], wraps)
+      ui.label(settings, align: :right)
+    }
+  })
+}
+
+fn settings_text(station: Station) -> Text {
+  most = station.can_lose.map(decibels => "{decibels} dB") else "unknown"
+  "Can lose: {most}  Kept: {if station.is_kept { "yes" } else { "no" }}"
+}
+
 // With nothing to report, it says which cell this is, since the grid shortens long names.
-fn notice_line(state: App, shown: Sheet) {
+fn notice(state: App, shown: Sheet) -> Run {
   match state.notice {
-    some(:news(message)) => ui.text(message, style: Style { color: :green })
-    some(:warning(message)) => ui.text(message, style: alarm)
-    none => ui.label(if state.mode is :browsing { cell_hint(state, shown) } else { "" })
+    some(:news(message)) => Run { text: message, style: Style { color: :green } }
+    some(:warning(message)) => Run { text: message, style: alarm }
+    none => Run { text: if state.mode is :browsing { cell_hint(state, shown) } else { "" } }
   }
 }
 

@@ -1,7 +1,7 @@
 import ./change { Quieting }
 import ./driver { Driver, delete, down, end, escape, home, left, line_of, right, up }
 import ./samples { example, factory, improved_factory, sheet_of }
-import ./sheet { Minutes, Sheet }
+import ./sheet { Minutes, Name, Sheet }
 import ./sound { Criteria, Level }
 import ./study { Study }
 
@@ -318,4 +318,37 @@ test "an exact tie names the first station at 90 dB(A) and 5 dB too" {
   joinery.criteria = Criteria { limit: 90, exchange_rate: 5 }
   var user = Driver(Study(joinery))
   expect line_of(user.press(""), "Joiner").ends_with("│ 88.8% within Saw")
+}
+
+test "the settings of the station that she's on are shown, as they were set" {
+  var user = Driver(example())
+  for (keys, settings) in [
+    ("", "Can lose: unknown  Kept: no"),
+    ("x7\rm5\r", "Can lose: 7.0 dB  Kept: no"),
+    ("k", "Can lose: 7.0 dB  Kept: yes"),
+    (right, "Can lose: unknown  Kept: no"),
+    (left + up + up, "Can lose: 7.0 dB  Kept: yes"),
+    ("x", "Can lose: 7.0 dB  Kept: yes"),
+    ("\r", "Can lose: unknown  Kept: yes"),
+    ("uu", "Can lose: 7.0 dB  Kept: no"),
+  ] {
+    expect user.press(keys).contains(settings)
+  }
+
+  expect not user.press(down + down + home).contains("Can lose")
+}
+
+test "the settings cost no station or job in view" {
+  var user = Driver(Study(large_sheet()))
+  expect user.press("x160\rk").contains("jobs 1–12 of 50  stations 1–7 of 30")
+}
+
+test "the settings are whole beside a name of any length, and cut nothing off it" {
+  name = "P".repeat(each(1..=50))
+  var study = Study(factory())
+  study.rename_station(0, Name(name))
+  var user = Driver(study)
+  screen = user.press("x160\rk")
+  expect screen.contains("Can lose: 160.0 dB  Kept: yes")
+  expect screen.contains("Operator's minutes at {name}: 90")
 }
