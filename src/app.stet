@@ -5,6 +5,7 @@ import ./comparison
 import ./cursor { Cursor }
 import ./entry { Question }
 import ./export_file { Request, Result }
+import ./plan { Plan }
 import ./sheet { Minutes, Sheet }
 import ./study { Study }
 
@@ -14,6 +15,7 @@ pub type Mode =
   // The first task of a swap has been chosen.
   | swapping(job: Size, station: Size)
   | suggesting(job: Size, suggestions: List<Suggestion>)
+  | planning(Plan)
   | listing_changes
   | helping
   | naming_export
@@ -238,6 +240,18 @@ pub fn App.try_suggestion(edit self, chosen: Suggestion) {
   var edited = @study
   edited.try_change(chosen.change) catch _ { panic("a suggestion fits the sheet it was made for") }
   @replace_study(edited)
+  @mode = :browsing
+}
+
+pub fn App.show_plan(edit self) {
+  found = plan.for_study(@study) catch e { return @warn("Can't plan yet: {e.reason}.") }
+  @mode = :planning(found)
+}
+
+// The cuts are one edit, so that one undo takes them all back.
+pub fn App.accept_plan(edit self, shown: Plan) {
+  @replace_study(shown.study.value)
+  if not shown.cuts.is_empty() { @wants_changes_shown = true }
   @mode = :browsing
 }
 

@@ -27,6 +27,7 @@ const commands: [Str] = [
   "x7\r",
   "x\r",
   "k",
+  "p\r",
   "sLathe\r",
   "jWelder\r",
   "0\r",

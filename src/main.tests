@@ -5,7 +5,7 @@ import tasks
 import unix { FakeTerminal }
 import ./comparison
 import ./driver { escape, home }
-import ./samples { improved_factory }
+import ./samples { example, improved_factory }
 import ./sheet { Sheet }
 import ./study { Study }
 
@@ -68,6 +68,18 @@ test "the last edit is saved however the program ends, and is there the next tim
 
   Stdin.after(1s, "sSaw\r88\rq")
   expect main() == 0 and saved_stations() == ["Press", "Saw"]
+}
+
+test "the settings are there the next time, and so the plan is the same" {
+  run_as_written()
+  Fs.files["factory.json"] = example().to_json().into_bytes()
+  Stdin.after(1s, "x3\rkq")
+  expect main() == 0 and saved_study().sheet.stations[0].is_kept
+
+  Stdin.after(1s, "p\rq")
+  expect main() == 0
+  expect saved_study().changes.map(tried => tried.describe(example().sheet))
+    == ["Quiet Press by 3.0 dB", "Quiet Grinder by 10.0 dB"]
 }
 
 test "looking at a sheet doesn't write to it" {

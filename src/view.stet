@@ -9,6 +9,7 @@ import ./export_file { Request, Result }
 import ./export_view
 import ./grid
 import ./keys
+import ./plan_view
 import ./sheet { Sheet, Station }
 
 const alarm = Style { color: :red, bold: true }
@@ -39,6 +40,7 @@ pub fn show(edit state: App, write_export: fn(Request) -> Result) {
       :asking(question) => ask(edit state, question)
       :swapping(job, station) => choose_swap(edit state, job, station)
       :suggesting(job, suggestions) => advice_view.dialog(edit state, shown, job, suggestions)
+      :planning(plan) => plan_view.dialog(edit state, plan)
       :listing_changes => changes_view.dialog(edit state)
       :helping => help(edit state)
       :naming_export => export_view.ask_name(edit state, write_export)
@@ -120,6 +122,7 @@ fn browse(edit state: App) {
   if ui.is_pressed(:char('w')) { state.start_swap() }
   if ui.is_pressed(:char('b')) { state.list_suggestions() }
   if ui.is_pressed(:char('d')) { state.ask(:suggested_cut) }
+  if ui.is_pressed(:char('p')) { state.show_plan() }
   if ui.is_pressed(:char('c')) { state.list_changes() }
   if ui.is_pressed(:char('e')) { state.start_export() }
   if ui.is_pressed(:char('?')) { state.show_help() }
@@ -133,6 +136,7 @@ fn browse(edit state: App) {
     ("j", "job"),
     ("l", "limit"),
     ("h", "halving"),
+    ("p", "plan"),
     ("u", "undo"),
     ("?", "help"),
   ])
@@ -183,11 +187,11 @@ const key_guide: [(Str, Str)] = [
   ("d", "Set how many dB those suggestions quiet a station by."),
   ("m", "Try quieting the machine in this column."),
   ("w", "Try swapping this task for another job's."),
+  ("p", "Plan the quieting for the whole factory, and try it."),
   ("c", "List the changes being tried, and drop any."),
   ("Tab", "Switch between the sheet as measured and with changes."),
   ("e", "Export the before and after comparison as CSV."),
-  ("u", "Undo."),
-  ("q", "Quit. Edits are saved as you make them."),
+  ("u  q", "Undo, or quit. Edits are saved as you make them."),
 ]
 
 fn help(edit state: App) {

@@ -212,6 +212,14 @@ test "? explains the keys" {
   expect not user.press(escape).contains("Try quieting")
 }
 
+test "the help fits on 80 by 24, with the keys for planning" {
+  var user = Driver(Study(factory()))
+  screen = user.press("?")
+  for start in ["│ Arrows", "│ x Set the most", "│ k Mark", "│ p Plan", "│ Esc close"] {
+    expect line_of(screen, start).starts_with(start)
+  }
+}
+
 test "each dose has the color of its own verdict, before and after" {
   var user = Driver(improved_factory())
   _ = user.press("\t")
