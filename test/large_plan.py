@@ -1,0 +1,74 @@
+#!/usr/bin/env python3
+"""Times a plan for a very large factory, and checks what it does by the handbook's formula."""
+import fcntl
+import json
+import os
+import pty
+import random
+import struct
+import subprocess
+import termios
+import time
+
+JOBS, STATIONS = 1000, 100
+
+# Every job visits every station, and many stations need a deep cut, which is the most work.
+random.seed(1)
+levels = [random.randint(900, 1600) for _ in range(STATIONS)]
+limits = [level - random.randint(780, 850) for level in levels]
+rows = [[random.randint(1, 9) for _ in range(STATIONS)] for _ in range(JOBS)]
+with open("factory.json", "w") as file:
+    stations = [
+        {"name": f"Punch press {at} west", "level": levels[at] / 10, "can_lose": limits[at] / 10}
+        for at in range(STATIONS)
+    ]
+    jobs = [{"name": f"Job {at}", "shift": sum(row), "minutes": row} for at, row in enumerate(rows)]
+    criteria = {"limit": 85, "exchange_rate": 3}
+    json.dump({"sheet": {"criteria": criteria, "stations": stations, "jobs": jobs}}, file)
+
+keyboard, terminal = pty.openpty()
+fcntl.ioctl(terminal, termios.TIOCSWINSZ, struct.pack("4H", 24, 80, 0, 0))
+program = subprocess.Popen([os.environ["PROGRAM"], "factory.json"], stdin=terminal, stdout=terminal)
+os.close(terminal)
+
+
+def seconds_to_show(keys, text):
+    start, screen = time.monotonic(), b""
+    os.write(keyboard, keys)
+    while text not in screen:
+        screen += os.read(keyboard, 4096)
+    return time.monotonic() - start
+
+
+seconds_to_show(b"", b"quit")
+planning = seconds_to_show(b"p", b"before,")
+adding = seconds_to_show(b"\r", b"After")
+print(f"{planning * 1000:.0f} ms to plan, and {adding * 1000:.0f} ms to add the cuts")
+
+os.write(keyboard, b"q")
+try:
+    while os.read(keyboard, 4096):
+        pass
+except OSError:
+    pass  # This is how Linux says that the program has closed the terminal.
+
+assert program.wait() == 0
+assert planning < 2
+
+with open("factory.json") as file:
+    cuts = {change["station"]: round(change["cut"] * 10) for change in json.load(file)["changes"]}
+assert list(cuts) == sorted(cuts, key=lambda at: (-levels[at], at))
+
+
+def share_of_a_minute(tenths):
+    return 2 ** ((tenths - 850) / 30) / 480
+
+
+# Everyone is within the limit, and somebody wouldn't be if any cut were 0.1 dB smaller.
+heard = [level - cuts.get(at, 0) for at, level in enumerate(levels)]
+doses = [sum(spent * share_of_a_minute(level) for spent, level in zip(row, heard)) for row in rows]
+assert max(doses) <= 1 + 1e-9
+for at, cut in cuts.items():
+    assert cut <= limits[at]
+    rise = share_of_a_minute(heard[at] + 1) - share_of_a_minute(heard[at])
+    assert any(dose + row[at] * rise > 1 - 1e-9 for dose, row in zip(doses, rows)), at
