@@ -68,6 +68,46 @@ pub proof fn only_the_excess_counts(
   claim one.intensity(level) == other.intensity(other_level)
 }
 
+const factors_rise: Bool = has_rising_rows(factors)
+
+fn has_rising_rows(rows: [[Factor; 100]; 101]) -> Bool {
+  claim if result {
+    every steps in 1..=100 {
+      every high in 0..steps {
+        every low in 0..high { rows[steps][low] <= rows[steps][high] }
+      }
+    }
+  }
+
+  for steps in 1..101 {
+    for high in 0..steps {
+      for low in 0..high {
+        if rows[steps][low] > rows[steps][high] { return false }
+      }
+    }
+  }
+
+  true
+}
+
+// So rounding never makes a deeper cut the worse one.
+pub proof fn louder_never_counts_for_less(criteria: Criteria, quieter: Level, louder: Level) {
+  require quieter <= louder
+
+  claim criteria.intensity(quieter) <= criteria.intensity(louder)
+
+  prove factors_rise
+  prove has_rising_rows(factors)
+
+  spec steps = criteria.exchange_rate.units
+  spec low = quieter.units - criteria.limit.units
+  spec high = louder.units - criteria.limit.units
+  prove low.floor_div(steps) <= high.floor_div(steps)
+  prove if low.floor_div(steps) == high.floor_div(steps) {
+    factors[steps][low.floor_mod(steps)] <= factors[steps][high.floor_mod(steps)]
+  }
+}
+
 // What one minute at a station counts for when tasks are ranked. A day of these fits in an i128.
 pub type Weight = i128 where 1 <= it < 1 << 116
 
