@@ -250,6 +250,8 @@ pub fn App.show_plan(edit self) {
 
 // The cuts are one edit, so that one undo takes them all back.
 pub fn App.accept_plan(edit self, shown: Plan) {
+  claim @study == shown.study.value
+
   @replace_study(shown.study.value)
   if not shown.cuts.is_empty() { @wants_changes_shown = true }
   @mode = :browsing

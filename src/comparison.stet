@@ -8,7 +8,7 @@ import ./summary { Summary }
 pub data NotReady { reason: Text }
 
 // A comparison is read by people who can't see the warnings on the screen, so it has to be whole.
-spec fn is_whole(study: Study) -> Bool {
+pub spec fn is_whole(study: Study) -> Bool {
   study.sheet.jobs.size > 0
     and every job in study.sheet.jobs { job.minutes.sum() == job.shift }
     and study.has_only_changes_that_fit()
