@@ -1,5 +1,5 @@
 # Noise dose sheet
-A full-screen terminal grid of jobs against noisy stations. It adds up each shift's share of a daily noise dose, shows which change would reduce it most, and exports a before and after comparison.
+A full-screen terminal grid of jobs against noisy stations. It adds up each shift's share of a daily noise dose, shows which change would reduce it most, plans the quieting for the whole factory, and exports a before and after comparison.
 
     stet build
     cp examples/factory.json tmp/factory.json
@@ -37,12 +37,29 @@ A name that's too long for its column has a `…` for each part that's left out,
 | Delete | Empty a number, or on a name, remove that job or station |
 | `s`, `j` | Add a station or a job |
 | `l`, `h` | Set the daily limit, or the increase that halves the time |
+| `x` | Set the most dB that this station can lose, over all changes together. Blank is unknown, and holds nothing back except in a plan |
+| `k` | Mark or unmark this station as kept, so that no swap gives or takes minutes there |
 | `b`, `d` | List the job's best changes, or set how many dB they quiet a station by |
 | `m`, `w` | Try quieting this station, or swapping this task for another job's |
+| `p` | Plan the quieting for the whole factory |
 | `c` | List the changes being tried, and drop any |
 | Tab | Switch between the sheet as measured and with the changes |
 | `e` | Export the comparison as CSV |
 | `u`, `?`, `q` | Undo, help, quit |
+
+The line below the suggestions has both settings for the station that you're on.
+
+## The plan
+`p` works out which stations to quiet, and by how much, for the sheet with its changes. It only quiets measured stations, in steps of 0.1 dB, and judges each job by its measured tasks.
+
+1. Start with every station losing all that it has left, never going below 0 dB(A). The plan takes a blank as 10 dB, less what your changes already take.
+2. A job that's still over is out of reach. Each station where it works that was measured above the limit keeps its whole cut.
+3. Go through the other stations, quietest first, and drop each one's cut if no further job is then over.
+4. Go through those again, and make each cut the least that puts no further job over.
+
+Quietest goes by the levels with your changes, before the plan. Of equal levels, the later station is taken first. **The plan isn't always the cheapest.** It knows nothing of cost, and another set of cuts may touch fewer machines, or take fewer decibels in all.
+
+It counts the jobs that are over, within and unmeasured, before and after, lists its cuts from the loudest station down, and names each job that's still over or unmeasured. Enter adds the cuts as ordinary changes, after yours, and one `u` takes them all back. Esc changes nothing. There's no plan while an export would be refused as not ready.
 
 ## What's proved
 Each proof is about calls that return, and stops before the screen and the files.
@@ -50,18 +67,27 @@ Each proof is about calls that return, and stops before the screen and the files
 **Doses**
 - A dose is the sum of each task's minutes times what a minute at its level counts for. That a minute counts for what the formula says, to within rounding, is only tested, at every level and halving for three limits, which is proved to cover the other limits.
 - Of two tasks that tie exactly by the formula, the second is never the largest contributor. It's the first measured task with the most minutes times a weight for its level. That the weights rank tasks as the formula does, when they don't tie, is only tested, at every level and halving.
+- A minute at a louder level never counts for less.
 - A job has a dose just when its minutes add up exactly to its shift.
 - A job's result says "within" just when its minutes add up, all of its tasks are measured, and its dose is at most 100%. Its dose is rounded up to the next 0.1%, is above 100.0% just when the true one is, and has a `≥` just when a task is unmeasured. Of the verdicts, only "within" is green. Drawing each result in its own row, column and color is only tested.
 
 **Changes**
-- Quieting takes just its decibels off its station, a swap trades just its minutes between its two jobs, and nothing else changes. A change is refused just when it doesn't fit. Building the change from what's typed, and describing it, are only tested.
+- Quieting takes just its decibels off its station's level and off what that has left to lose, a swap trades just its minutes between its two jobs, and nothing else changes. A change is refused just when it doesn't fit. Building the change from what's typed, and describing it, are only tested.
 - The sheet behind the After figures is the measured one with each change that fits made in order, and every other change is marked as left out. Showing the warning and its reason is only tested.
 - Adding or dropping a change leaves the measurements alone. No change alters a shift, a job's total minutes or the total minutes worked at a station, or gives an unmeasured station a level.
+- However many changes there are, no station loses more than was set for it, and nobody's minutes at a kept station change. Setting and showing those two are only tested.
 - A change never names a job or a station that isn't there. Removing one drops just the changes that name it, and after a removal or an addition the others name what they did. That names are distinct is checked as they're typed or read.
 
 **Suggestions**
 - Each one can be made to the sheet that it's for, and takes just its saving off the job's dose. It gives nobody an unmeasured task, and gives a colleague more noise only if they're then within the limit. Drawing the dose that it promises is only tested.
-- They're in order of saving, and every station that's loud enough to take the whole cut is there, if quieting it would help. The list that `b` opens is for the selected job, the cut that was set and the sheet with its changes. That the best swap with each colleague is found is only tested, against trying every swap on small sheets.
+- They're in order of saving, and each quieting is by the cut that was set, or by what the station has left if that's less. Every station that's loud enough to take that is there, if it would help. The list that `b` opens is for the selected job, the cut that was set and the sheet with its changes. That the best swap with each colleague is found is only tested, against trying every swap on small sheets.
+
+**The plan**
+- Its cuts are at measured stations, leave them at 0 dB(A) or more, and with your changes take no more than a station can lose, or than 10 dB for a blank.
+- It leaves no job's measured tasks over the limit if any such cuts would bring them to 100% or less.
+- Any cut that was 0.1 dB smaller would put another job over, except at a station that was measured above the limit and where a job that's still over works.
+- It's refused just when an export would be. Accepting it adds its list of cuts after your changes, which quiets each station by just the cut that was chosen, and leaves the measurements alone. Each job's result before and after is true of the sheet without those cuts and with them.
+- Many plans can meet all of that. That it's the one which the four steps give, in the right order, is only tested, against following them by trial on small sheets. So are its counts, its wording and its scrolling.
 
 **The export**
 - A comparison is made just when there's a job, every job adds up and every change fits.
@@ -72,6 +98,7 @@ Each proof is about calls that return, and stops before the screen and the files
 - The screen, its colors and the keys. Under random keys, every dose that's drawn is compared with the handbook's formula, and undo has to get back to the start. At every width, a dose is whole or left out, and a name in the grid that's cut is marked.
 - That no two jobs or stations are drawn alike. That's tried on generated names that differ in one part, at 80 columns or more, as measured and with changes.
 - Saving, including full disks, power cuts, a kill, a lost terminal, two copies editing one file, and another program overwriting or removing it. Under random edits and mishaps, the screen has to say NOT SAVED just when the file lacks the sheet.
+- That a plan for 1,000 jobs and 100 stations takes under two seconds.
 
 ## What's checked as it runs
 The ranges of numbers and the names are checked as they're typed or read from the file. A file is also refused if its rows don't match its stations, or a change names a job or a station that isn't there.
