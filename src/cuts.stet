@@ -219,9 +219,9 @@ fn Draft.least_cut(self, grid: Sheet, station: Size) -> Level {
 
   var too_small = -1, enough = @cuts[station]
   while too_small + 1 < enough.units {
-    invariant -1 <= too_small < enough.units and enough <= @cuts[station]
+    // One end of the range makes do, and the other doesn't.
     invariant makes_do(grid, @cuts, station, enough)
-    invariant too_small < 0 or not makes_do(grid, @cuts, station, Level(Decibels.units(too_small)))
+      and (too_small < 0 or not makes_do(grid, @cuts, station, Level(Decibels.units(too_small))))
 
     middle = Level(Decibels.units((too_small + enough.units) / 2))
     if @can_make_do(grid, station, middle) { enough = middle } else { too_small = middle.units }

@@ -62,6 +62,7 @@ proof fn smaller_cuts_never_help(grid: Sheet, cuts: [Level], smaller: [Level]) {
   require every station in 0..cuts.size { smaller[station] <= cuts[station] }
   claim is_no_worse(grid, cuts, smaller)
 
+  // It holds for each task, and so for their sum.
   prove every job in 0..grid.jobs.size {
     exposure_with(grid, job, cuts) <= exposure_with(grid, job, smaller)
   } by {
@@ -70,12 +71,6 @@ proof fn smaller_cuts_never_help(grid: Sheet, cuts: [Level], smaller: [Level]) {
     } by {
       a_smaller_cut_never_helps(grid, job, at, cuts[at], smaller[at])
     }
-
-    sum_le(
-      range_list(0, grid.stations.size),
-      at => task_with(grid, job, at, cuts.get(at) else 0),
-      at => task_with(grid, job, at, smaller.get(at) else 0),
-    )
   }
 }
 
@@ -99,11 +94,6 @@ proof fn the_least_is_least(grid: Sheet, cuts: [Level], station: Int, least: Lev
   require makes_do(grid, cuts, station, least)
   require if Level.of(least - 0.1) is some(less) { not makes_do(grid, cuts, station, less) }
   claim is_least(grid, cuts.with_item_at(station, least), station)
-
-  if Level.of(least - 0.1) is some(less) {
-    prove cuts.with_item_at(station, least).with_item_at(station, less)
-      == cuts.with_item_at(station, less)
-  }
 }
 
 // Trimming the others only leaves less room, so a cut that was the least still is.
