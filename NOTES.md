@@ -1,7 +1,7 @@
 # Notes
 
 ## Open questions
-- Does the 10 dB that a plan takes for a blank include my own changes? It's taken to, like any other most that a station can lose. So after 4 dB by hand a plan takes 6 at most, after 12 it takes nothing, and a second plan never adds another 10.
+- Should a daily level be rounded up, or to the nearest 0.1 dB? The ticket's cases fit both. It's rounded up, like a dose, since otherwise a job at 101% would read as 85.0 beside a limit of 85.0, against rule 4. So 88.01 reads as 88.1, where a calculator gives 88.0.
 
 ## Rules that must always hold
 1. A job's dose is the sum of what each station adds by its time and its loudness together. Decibels are never averaged.
@@ -15,6 +15,8 @@
 9. In a window of 80 columns or more, I can tell every job from every other, and every station from every other, by what the grid shows.
 10. A plan does what it shows. It leaves no job over that the allowed quieting could bring to 100% or less, and, except for those kept whole for a job that's out of reach, none of its cuts could be 0.1 dB smaller without putting another job over.
 11. No change, suggestion or plan takes more from a station than I've said it can lose, or swaps minutes at a kept station.
+12. A job's daily level is within 0.1 dB of the formula's, and eight hours at one station read as just that station's level.
+13. The screen and the export give the same levels, and `v` changes nothing in my sheet.
 
 ## Other rules
 - A new sheet starts at 85 dB(A) and 3 dB, a new job has a 480-minute shift, and suggestions quiet a station by 5 dB. A new station, or one in an old file, isn't kept, and the most it can lose is blank.
@@ -23,12 +25,15 @@
 - All sound counts, with no threshold.
 - A job whose minutes don't add up is kept and saved. It has no dose, it can't swap tasks, and nothing is exported or planned until it's mended.
 - Every dose is rounded up, even one with a `≥`, so measured tasks of 62.51% read as ≥62.6%.
+- A daily level has its dose's color, and its `≥` if a task is unmeasured, in the export too. A job with no measured task has a dose of nothing, and so no level.
+- `v` also works on an empty sheet, and while I'm choosing a task to swap.
 - No two jobs, and no two stations, share a name, whatever its case. Invisible characters count in a name, and names that differ only by those needn't look different.
 - Names are told apart across the whole sheet, in view or not, and a shortened one never reads as another's whole name. That never costs a station in view, or any part of a dose or a verdict. So if a narrow window, or doses in the billions of percent, leave no room under Largest for a name or its number, it's left out.
 - A job with an unmeasured task is shown as over the limit if its measured tasks alone are. A station where it spends no time doesn't count.
 - The changes that compete for "reduces it most" are quieting one station and swapping minutes with one other job. They're ranked for one job at a time, and cost isn't considered.
 - Quieting lowers one station's level for every job, and no other station's. An unmeasured station can't be quieted.
-- The most that a station can lose counts from its measured level, over all changes together. A suggestion takes what's left if that's less than its cut, and a larger cut by hand is refused, saying what's left. Blank holds nothing back, except in a plan.
+- The most that a station can lose counts from its measured level, over all changes together. A suggestion takes what's left if that's less than its cut, and a larger cut by hand is refused, saying what's left. Blank holds nothing back, except in a plan, whose 10 dB includes my own changes.
+- `x` opens holding what I set, even if my changes have used some of it. Enter alone keeps it, and emptying it sets it to blank.
 - A kept station can still be quieted, and its minutes can still be edited.
 - Both settings of the station that I'm on are shown, and never cost a station in view. They can be set for an unmeasured station, and while the changes are shown. They're saved, can be undone, and aren't exported.
 - A swap trades equal minutes. One made by hand may put a job over the limit or onto an unmeasured task, and its row then says so.
