@@ -37,7 +37,7 @@ A name that's too long for its column has a `…` for each part that's left out,
 | Delete | Empty a number, or on a name, remove that job or station |
 | `s`, `j` | Add a station or a job |
 | `l`, `h` | Set the daily limit, or the increase that halves the time |
-| `x` | Set the most dB that this station can lose, over all changes together. Blank is unknown, and holds nothing back except in a plan |
+| `x` | Set the most dB that this station can lose, over all changes together. It opens holding the present value. Blank is unknown, and holds nothing back except in a plan |
 | `k` | Mark or unmark this station as kept, so that no swap gives or takes minutes there |
 | `b`, `d` | List the job's best changes, or set how many dB they quiet a station by |
 | `m`, `w` | Try quieting this station, or swapping this task for another job's |

@@ -171,7 +171,7 @@ const no_station = "Move to a station's column first."
 
 pub fn App.ask_can_lose(edit self) {
   station = @cursor.station() else return @warn(no_station)
-  @ask(:can_lose(station))
+  @ask(:can_lose(station), entry.level_text(@study.sheet.stations[station].can_lose))
 }
 
 pub fn App.toggle_kept(edit self) {

@@ -14,6 +14,7 @@ pub const end = "\x1b[F"
 pub const page_up = "\x1b[5~"
 pub const delete = "\x1b[3~"
 pub const escape = "\x1b"
+pub const clear = "\x15"  // Ctrl-U empties an answer.
 
 pub type Driver { pub state: App, pub session: ui.Session }
 

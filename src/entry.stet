@@ -61,12 +61,15 @@ const unknown = "unknown"
 pub fn cell_text(grid: Sheet, cell: Cell) -> Text {
   match cell {
     :station_name(station) => grid.stations[station].name
-    :level(station) => grid.stations[station].level.map(level => "{level}") else ""
+    :level(station) => level_text(grid.stations[station].level)
     :job_name(job) => grid.jobs[job].name
     :shift(job) => "{grid.jobs[job].shift}"
     :minutes(job, station) => "{grid.jobs[job].minutes[station]}"
   }
 }
+
+// Returns a level, or the most that a station can lose, as it would be typed.
+pub fn level_text(level: Level?) -> Text { level.map(decibels => "{decibels}") else "" }
 
 pub fn Question.answer(self, edit study: Study, typed: Str) {
   claim if self is :quiet(_) | :swap(_) { identical(study.sheet, (old study).sheet) }

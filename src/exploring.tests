@@ -2,7 +2,7 @@
 import extra/tui { Frame, Run }
 import ./advice
 import ./app { App }
-import ./driver { Driver, delete, down, end, escape, home, left, line_of, right, up }
+import ./driver { Driver, clear, delete, down, end, escape, home, left, line_of, right, up }
 import ./samples { improved_factory }
 import ./sheet { Job, Sheet }
 import ./study { Study }
@@ -24,7 +24,8 @@ const commands: [Str] = [
   "l80\r",
   "h5\r",
   "d2\r",
-  "x7\r",
+  "x" + clear + "7\r",
+  "x" + clear + "\r",
   "x\r",
   "k",
   "p\r",

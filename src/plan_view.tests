@@ -1,5 +1,5 @@
 import ./comparison
-import ./driver { Driver, down, end, escape, home, left, line_of, right, up }
+import ./driver { Driver, clear, down, end, escape, home, left, line_of, right, up }
 import ./samples { example, sheet_of }
 import ./sheet { Name, Sheet }
 import ./study { Study }
@@ -97,7 +97,7 @@ test "a plan builds on a cut by hand, and is refused while that doesn't fit" {
   var user = Driver(example())
   expect lines_of(user.press("x7\rm5\rp")).filter(line => line.starts_with("Quiet"))
     == ["Quiet Grinder by 0.6 dB"]
-  expect user.press(escape + "x4.9\rp").contains("Can't plan yet: change 1 no longer fits.")
+  expect user.press(escape + "x{clear}4.9\rp").contains("Can't plan yet: change 1 no longer fits.")
   expect user.press("up").contains("Quiet Grinder by 0.6 dB")
 }
 

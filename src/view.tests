@@ -1,5 +1,5 @@
 import ./change { Quieting }
-import ./driver { Driver, delete, down, end, escape, home, left, line_of, right, up }
+import ./driver { Driver, clear, delete, down, end, escape, home, left, line_of, right, up }
 import ./samples { example, factory, improved_factory, sheet_of }
 import ./sheet { Minutes, Name, Sheet }
 import ./sound { Criteria, Level }
@@ -160,7 +160,7 @@ test "what a station can lose counts over all changes, and rules out one that's 
   expect line_of(user.press("x7\rm5\rb"), "│ Quiet Press") == "│ Quiet Press by 2.0 dB to 73.9% │"
   expect user.press(escape + "m2.1\r").contains("Press has 2.0 dB left to lose.")
 
-  var screen = user.press(escape + "x4.9\r")
+  var screen = user.press(escape + "x{clear}4.9\r")
   expect screen.contains("1 change no longer fits")
   expect line_of(screen, "Operator").contains("│ 234.2% 234.2% OVER")
   expect user.press("e").contains("Can't export yet: change 1 no longer fits.")
@@ -337,13 +337,31 @@ test "the settings of the station that she's on are shown, as they were set" {
     (right, "Can lose: unknown  Kept: no"),
     (left + up + up, "Can lose: 7.0 dB  Kept: yes"),
     ("x", "Can lose: 7.0 dB  Kept: yes"),
-    ("\r", "Can lose: unknown  Kept: yes"),
+    ("{clear}\r", "Can lose: unknown  Kept: yes"),
     ("uu", "Can lose: 7.0 dB  Kept: no"),
   ] {
     expect user.press(keys).contains(settings)
   }
 
   expect not user.press(down + down + home).contains("Can lose")
+}
+
+test "x opens holding the present value, which Enter keeps and emptying sets to blank" {
+  var user = Driver(example())
+  expect line_of(user.press("x"), "Most dB").ends_with("in all: unknown")
+  expect line_of(user.press("3\rx"), "Most dB").ends_with("in all: 3.0")
+  expect user.press("\r").contains("Can lose: 3.0 dB")
+  expect user.press("x\x7f\x7f\x7f\r").contains("Can lose: unknown")
+
+  // Keeping it wasn't an edit.
+  _ = user.press("uu")
+  expect user.state.study == example()
+}
+
+test "x holds what was set for this station, and not what the changes leave of it" {
+  var user = Driver(example())
+  expect line_of(user.press("x7\rm5\r{right}x0\rx"), "Most dB").ends_with("in all: 0.0")
+  expect line_of(user.press("\r{left}x"), "Most dB").ends_with("in all: 7.0")
 }
 
 test "the settings cost no station or job in view" {
