@@ -19,6 +19,11 @@ pub type Exposure = i128
 // The exposure from one minute at a station.
 pub type Intensity = Exposure where 1 <= it <= 1 << 96
 
+// How many tenths of a decibel a level is above a limit, or above a daily level.
+pub type Excess = Int where -1800 <= it <= max_excess
+
+pub const max_excess = 1100
+
 const unit_bits = 40
 const factor_bits = 52
 
@@ -43,13 +48,19 @@ fn all_factors() -> [[Factor; 100]; 101] {
   rows
 }
 
-// Returns the exposure from one minute at this level, which doubles with each exchange rate. Whole
-// doublings are exact, and what's left below one unit is rounded up, so no sound counts as nothing.
+// Returns the exposure from one minute at this level.
 pub fn Criteria.intensity(self, level: Level) -> Intensity {
   claim never panics
 
-  excess = level.units - @limit.units
-  steps = @exchange_rate.units
+  intensity_at(level.units - @limit.units, @exchange_rate)
+}
+
+// An intensity doubles with each exchange rate. Whole doublings are exact, and what's left below
+// one unit is rounded up, so no sound counts as nothing.
+pub fn intensity_at(excess: Excess, exchange_rate: ExchangeRate) -> Intensity {
+  claim never panics
+
+  steps = exchange_rate.units
   factor = i128(factors[steps][excess.floor_mod(steps)])
   shift = excess.floor_div(steps) + unit_bits - factor_bits
   if shift >= 0 { factor << shift } else { ((factor - 1) >> -shift) + 1 }
