@@ -35,6 +35,8 @@ pub type App {
   pub notice: Notice? = none,
   // Why the file doesn't hold the study, until it does.
   pub save_problem: Text? = none,
+  // Whether the grid has daily levels in place of percentages.
+  pub readonly shows_levels: Bool = false,
   wants_changes_shown: Bool = false,
   past: List<Frozen<Study>> = [],
 }
@@ -57,6 +59,8 @@ pub fn App.switch_sheet(edit self) {
   if @study.changes.is_empty() { return @warn(no_changes) }
   @wants_changes_shown = not @wants_changes_shown
 }
+
+pub fn App.switch_units(edit self) { @shows_levels = not @shows_levels }
 
 pub fn App.move(edit self, down: Int, right: Int) {
   @cursor = @cursor.moved(@study.sheet, down, right)

@@ -40,7 +40,7 @@ pub fn draw(edit frame: Frame, state: App, shown: Sheet) {
   station_labels = Labels(shown.stations.map(station => station.name))
   leading = job_columns(shown.jobs[first_job..end_job], job_labels, name_width)
   summed = summaries(shown, jobs)
-  results = result_columns(state, jobs, summed)
+  results = result_columns(state, shown, jobs, summed)
   var stations = List.filled_by(shown.stations.size, station => {
     station_column(state, shown, jobs, station, max(9, frame.columns / 12))
   })
@@ -128,6 +128,7 @@ fn Column.new(
 }
 
 const no_subtitle = Run { text: "" }
+const level_unit = Run { text: "dB(A)", style: dim }
 const largest_title = "Largest"
 
 // How wide a column of these names is, however they come to be shortened.
@@ -141,7 +142,7 @@ fn job_columns(jobs: [Job], labels: Labels, name_width: Size) -> List<Column> {
   shifts = jobs.map(job => Run { text: "{job.shift}" })
   [
     Column("Job", no_subtitle, names, is_number: false, least_width: width),
-    Column("Shift", Run { text: "dB(A)", style: dim }, shifts, is_number: true),
+    Column("Shift", level_unit, shifts, is_number: true),
   ]
 }
 
@@ -176,11 +177,15 @@ fn station_column(
   Column("", level, cells, is_number: true, least_width: width)
 }
 
-fn result_columns(state: App, jobs: [Size], results: [Summary]) -> List<Column> {
+fn result_columns(state: App, shown: Sheet, jobs: [Size], results: [Summary]) -> List<Column> {
+  measured = state.study.sheet
   doses: List<Column> = if state.is_showing_changes() {
-    [dose_column("Before", summaries(state.study.sheet, jobs)), dose_column("After", results)]
+    [
+      dose_column("Before", measured, jobs, summaries(measured, jobs), state.shows_levels),
+      dose_column("After", shown, jobs, results, state.shows_levels),
+    ]
   } else {
-    [dose_column("Dose", results)]
+    [dose_column("Dose", shown, jobs, results, state.shows_levels)]
   }
 
   statuses =
@@ -197,9 +202,19 @@ fn summaries(grid: Sheet, jobs: [Size]) -> List<Summary> {
   jobs.map(job => summary.of(grid, grid.jobs[job]))
 }
 
-fn dose_column(title: Str, results: [Summary]) -> Column {
-  cells = results.map(result => Run { text: result.dose, style: verdict_style(result.verdict) })
-  Column(title, no_subtitle, cells, is_number: true)
+fn dose_column(
+  title: Str,
+  grid: Sheet,
+  jobs: [Size],
+  results: [Summary],
+  as_levels: Bool,
+) -> Column {
+  cells = List.filled_by(jobs.size, row => Run {
+    text: if as_levels { summary.level(grid, grid.jobs[jobs[row]]) } else { results[row].dose },
+    style: verdict_style(results[row].verdict),
+  })
+
+  Column(title, if as_levels { level_unit } else { no_subtitle }, cells, is_number: true)
 }
 
 fn total_width(columns: [Column]) -> Int { columns.sum(column => column.width + 1) }

@@ -1,4 +1,5 @@
 // These tests run the real main on a fake terminal. Time is simulated, so waiting takes no time.
+import json
 import sockets { FakeSignals }
 import system { FakeDisk, FakeEnv, FakeLog, FakeStdin, FakeStdout }
 import tasks
@@ -86,6 +87,20 @@ test "looking at a sheet doesn't write to it" {
   run_as_written()
   Stdin.after(1s, "q")
   expect main() == 0 and Fs.files.is_empty()
+}
+
+test "v doesn't touch the sheet's file, and the next run starts on percentages" {
+  run_as_written()
+  saved = json.encode(example())  // Saving it again would spread this over many lines.
+  Fs.files["factory.json"] = copy saved.bytes
+  Stdin.after(1s, "v")
+  Stdin.after(5s, "q")
+  expect main() == 0 and Stdout.out.contains("88.7") and Fs.files["factory.json"] == saved
+
+  first_run = Stdout.out.size
+  Stdin.after(1s, "q")
+  expect main() == 0
+  expect Stdout.out[first_run..].contains("234.2%") and not Stdout.out[first_run..].contains("88.7")
 }
 
 test "a sheet that can't be saved is printed at the end" {

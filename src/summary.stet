@@ -1,4 +1,5 @@
 // A job's result in words. The screen and the export both use these, so they can't disagree.
+import ./daily_level
 import ./dose { Verdict }
 import ./sheet { Job, Sheet }
 import ./sound
@@ -64,4 +65,14 @@ pub fn percent(exposure: sound.Exposure, is_lower_bound: Bool) -> Text {
 
   sign = if is_lower_bound { "≥" } else { "" }
   "{sign}{sound.dose_text(exposure)}%"
+}
+
+// Returns the job's daily level in dB(A), or nothing if it has none. It takes a search, so it's not
+// part of a Summary, which a plan makes for every job.
+pub fn level(grid: Sheet, job: Job) -> Text {
+  require job.minutes.size == grid.stations.size
+
+  known = dose.of(grid, job) else return ""
+  decibels = daily_level.of(grid, job) else return ""
+  if known.has_unmeasured_task { "≥{decibels}" } else { "{decibels}" }
 }

@@ -127,6 +127,7 @@ fn browse(edit state: App) {
   if ui.is_pressed(:char('e')) { state.start_export() }
   if ui.is_pressed(:char('?')) { state.show_help() }
   if ui.is_pressed(:tab) { state.switch_sheet() }
+  if ui.is_pressed(:char('v')) { state.switch_units() }
   if ui.is_pressed(:char('u')) { state.undo() }
   if ui.is_pressed(:char('q')) { ui.quit() }
 
@@ -169,6 +170,7 @@ fn choose_swap(edit state: App, job: Size, station: Size) {
   ui.label("Move to the task to swap for {task}.", style: Style { bold: true })
   movement_keys(edit state)
   if ui.is_pressed(:enter) or ui.is_pressed(:char('w')) { state.finish_swap() }
+  if ui.is_pressed(:char('v')) { state.switch_units() }
   if ui.is_pressed(:escape) { state.cancel() }
   keys.line([("Enter", "choose"), ("Esc", "cancel")])
 }
@@ -179,8 +181,7 @@ const key_guide: [(Str, Str)] = [
   ("=", "Make this job's minutes add up, by changing this cell."),
   ("Del", "Empty a number, or remove the job or station named here."),
   ("s  j", "Add a station, or a job."),
-  ("l", "Set the daily limit, in dB(A) for 8 hours."),
-  ("h", "Set the increase in dB that halves the allowed time."),
+  ("l  h", "Set the 8-hour limit, or the increase in dB that halves the time."),
   ("x", "Set the most dB that this station can lose, or blank if unknown."),
   ("k", "Mark or unmark this station as kept, so that no swap touches it."),
   ("b", "List the best changes for this job, and try one."),
@@ -190,6 +191,7 @@ const key_guide: [(Str, Str)] = [
   ("p", "Plan the quieting for the whole factory, and try it."),
   ("c", "List the changes being tried, and drop any."),
   ("Tab", "Switch between the sheet as measured and with changes."),
+  ("v", "Switch between doses in percent and daily levels in dB(A)."),
   ("e", "Export the before and after comparison as CSV."),
   ("u  q", "Undo, or quit. Edits are saved as you make them."),
 ]
@@ -205,7 +207,7 @@ fn help(edit state: App) {
       }
     )
 
-    ui.text("A dose marked ≥ leaves out a task that hasn't been measured.")
+    ui.text("A dose or a level marked ≥ leaves out a task that hasn't been measured.")
     if ui.is_pressed(:escape) or ui.is_pressed(:char('?')) or ui.is_pressed(:char('q')) {
       state.cancel()
     }
