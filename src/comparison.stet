@@ -59,20 +59,27 @@ fn write_table(rows: [List<Text>], name_columns: [Int]) -> Text {
 fn dose_rows(before: Sheet, after: Sheet) -> List<List<Text>> {
   claim result.size == before.jobs.size + 1
   claim every at, job in before.jobs {
-    result[at + 1].size == 8
+    result[at + 1].size == 10
       and result[at + 1][0] == job.name
       and shows(result[at + 1][2..5], summary.of(before, job))
-      and shows(result[at + 1][5..], summary.of(after, after.jobs[at]))
+      and shows(result[at + 1][5..8], summary.of(after, after.jobs[at]))
+      and result[at + 1][8] == summary.level(before, job)
+      and result[at + 1][9] == summary.level(after, after.jobs[at])
   }
 
   titles: List<Text> = ["Job", "Shift (min)"]
-  var rows: List<List<Text>> = [titles + result_titles("before") + result_titles("after")]
+  level_titles: List<Text> = ["Daily level before (dB(A))", "Daily level after (dB(A))"]
+  var rows: List<List<Text>> = [
+    titles + result_titles("before") + result_titles("after") + level_titles,
+  ]
   for at, job in before.jobs {
     names: List<Text> = [job.name, "{job.shift}"]
+    levels: List<Text> = [summary.level(before, job), summary.level(after, after.jobs[at])]
     rows.push(
       names
         + result_cells(summary.of(before, job))
         + result_cells(summary.of(after, after.jobs[at]))
+        + levels
     )
   }
 

@@ -5,10 +5,10 @@ import ./sound { Criteria }
 
 test "the comparison has the results, and all that they were worked out from" {
   expected = """
-    Job,Shift (min),Dose before,Limit before,Largest before,Dose after,Limit after,Largest after
-    Operator,480,214.1%,OVER,Press,57.9%,within,Press
-    Packer,480,25.0%,within,Packing,68.8%,within,Saw
-    Fitter,480,≥62.5%,unmeasured,Saw,≥62.5%,unmeasured,Saw
+    Job,Shift (min),Dose before,Limit before,Largest before,Dose after,Limit after,Largest after,Daily level before (dB(A)),Daily level after (dB(A))
+    Operator,480,214.1%,OVER,Press,57.9%,within,Press,88.3,82.7
+    Packer,480,25.0%,within,Packing,68.8%,within,Saw,79.0,83.4
+    Fitter,480,≥62.5%,unmeasured,Saw,≥62.5%,unmeasured,Saw,≥83.0,≥83.0
 
     Daily limit (dB(A) for 8 h),85.0
     Increase that halves the time (dB),3.0
@@ -96,5 +96,17 @@ test "a tie that quieting makes is exported with the first station" {
   joinery = sheet_of([("Saw", 94), ("Lathe", 86), ("Office", 60)], [("Joiner", [80, 160, 240])])
   var study = Study(joinery)
   study.try_change(:quiet(Quieting { station: 0, cut: 5 }))
-  expect to_csv(study).lines()[1] == "Joiner,480,175.5%,OVER,Saw,84.2%,within,Saw"
+  expect to_csv(study).lines()[1] == "Joiner,480,175.5%,OVER,Saw,84.2%,within,Saw,87.5,84.3"
+}
+
+test "a level below 0 is exported as a plain number, and a dose of nothing has no level" {
+  var study =
+    Study(sheet_of([("Booth", 0), ("Boiler", none)], [("Tester", [60, 0]), ("Stoker", [0, 480])]))
+  study.set_shift(0, 60)
+
+  // The writer quotes each cell of a row that has a minus sign, so this reads them back.
+  expect csv.rows(to_csv(study), ',')[1..3].map(row => row.join(",")) == [
+    "Tester,60,0.1%,within,Booth,0.1%,within,Booth,-9.0,-9.0",
+    "Stoker,480,≥0.0%,unmeasured,,≥0.0%,unmeasured,,,",
+  ]
 }

@@ -126,6 +126,15 @@ test "the comparison is exported under the usual name, or one that's typed" {
   expect Fs.files["comparison.csv"] == expected and Fs.files["plan b.csv"] == expected
 }
 
+test "the export has the daily levels, whichever is on the screen" {
+  run_as_written()
+  Fs.files["factory.json"] = example().to_json().into_bytes()
+  Stdin.after(1s, "m5\re\rvelevels\rq")
+  expect main() == 0 and Fs.files["levels.csv"] == Fs.files["comparison.csv"]
+  expect Fs.files["levels.csv"].utf8_lossy().lines()[1]
+    == "Operator,480,234.2%,OVER,Press,97.2%,within,Press,88.7,84.9"
+}
+
 test "a name that ends in .CSV is kept as it is" {
   run_on_factory("ePLAN.CSV\r")
   expect Fs.files.has("PLAN.CSV")

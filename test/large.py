@@ -3,6 +3,7 @@
 import csv
 import fcntl
 import json
+import math
 import os
 import pty
 import random
@@ -45,9 +46,10 @@ screen = b""
 while b"quit" not in screen:
     screen += os.read(keyboard, 4096)
 
-# Walk down 20 jobs, look at the suggestions, quiet the first station, export and quit.
+# Walk down 20 jobs, half with levels shown, look at the suggestions, quiet a station and export.
 start = time.monotonic()
-keys = [b"\x1b[B"] * 20 + [b"b", b"\r", b"u", b"m", b"7", b"\r", b"e", b"\r", b"q"]
+walk = [b"\x1b[B"] * 10
+keys = walk + [b"v"] + walk + [b"b", b"\r", b"u", b"m", b"7", b"\r", b"e", b"\r", b"q"]
 os.write(keyboard, b"".join(keys))
 try:
     while os.read(keyboard, 4096):
@@ -65,3 +67,5 @@ for job, row in zip(jobs, rows, strict=True):
         exact = percent(job, heard)
         assert -1e-9 <= float(row[f"Dose {when}"].rstrip("%")) - exact < 0.1, (row, exact)
         assert row[f"Limit {when}"] == ("within" if exact <= 100 else "OVER"), (row, exact)
+        level = 85 + 3 * math.log2(exact / 100)
+        assert -1e-9 <= float(row[f"Daily level {when} (dB(A))"]) - level < 0.1, (row, level)
