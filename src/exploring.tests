@@ -1,7 +1,9 @@
 // Presses keys at random, and checks the rules against what's on the screen.
+import csv
 import extra/tui { Frame, Run }
 import ./advice
 import ./app { App }
+import ./comparison
 import ./driver { Driver, clear, delete, down, end, escape, home, left, line_of, right, up }
 import ./samples { improved_factory }
 import ./sheet { Job, Sheet }
@@ -28,6 +30,8 @@ const commands: [Str] = [
   "x" + clear + "\r",
   "x\r",
   "k",
+  "v",
+  "v",
   "p\r",
   "sLathe\r",
   "jWelder\r",
@@ -72,9 +76,25 @@ fn check_dose(drawn: Run, grid: Sheet, job: Job) {
   expect (drawn.style.color == :green) == may_be_called_within(grid, job)
 }
 
-fn doses_in(row: [Run]) -> List<Run> {
-  words = row.flat_map(run => run.text.words().map(word => Run { text: word, style: run.style }))
-  words.filter(word => word.text.ends_with("%"))
+// Checks a daily level's number, its ≥ and its color.
+fn check_level(drawn: Run, grid: Sheet, job: Job) {
+  number = drawn.text.trim_prefix("≥").to_float() else panic("{drawn.text}")
+  (limit, halving) = (grid.criteria.limit.units, grid.criteria.exchange_rate.units)
+  exact = (F64(limit) + F64(halving) * (percent_of_dose(grid, job) / 100.0).log2()) / 10.0
+  expect exact - 1e-9 <= number <= exact + 0.1 + 1e-9
+  expect drawn.text.starts_with("≥") == has_unmeasured_task(grid, job)
+  expect (drawn.style.color == :green) == may_be_called_within(grid, job)
+}
+
+fn words_in(row: [Run]) -> List<Run> {
+  row.flat_map(run => run.text.words().map(word => Run { text: word, style: run.style }))
+}
+
+fn doses_in(row: [Run]) -> List<Run> { words_in(row).filter(word => word.text.ends_with("%")) }
+
+// A job's row has no other numbers with a decimal point.
+fn levels_in(row: [Run]) -> List<Run> {
+  words_in(row).filter(word => word.text.has('.') and not word.text.ends_with("%"))
 }
 
 fn check_rows(frame: Frame, state: App) {
@@ -86,12 +106,29 @@ fn check_rows(frame: Frame, state: App) {
   }
 
   (screen, rows) = (frame.text(), frame.runs())
+  expect screen.lines()[2].ends_with("dB(A)") == state.shows_levels
   for at, job in shown.jobs {
     expect screen.lines()[4 + at].contains("within") == may_be_called_within(shown, job)
 
+    adds_up = job.minutes.sum() == job.shift
     doses = doses_in(rows[4 + at])
-    expect doses.size == if job.minutes.sum() == job.shift { sheets.size } else { 0 }
+    expect doses.size == if adds_up and not state.shows_levels { sheets.size } else { 0 }
     for column, drawn in doses { check_dose(drawn, sheets[column], sheets[column].jobs[at]) }
+
+    levels = levels_in(rows[4 + at])
+    heard = sheets.filter(grid => percent_of_dose(grid, grid.jobs[at]) > 0.0)
+    expect levels.size == if adds_up and state.shows_levels { heard.size } else { 0 }
+    for column, drawn in levels { check_level(drawn, heard[column], heard[column].jobs[at]) }
+  }
+}
+
+fn check_exported_levels(frame: Frame, state: App) {
+  exported = comparison.to_csv(state.study) catch _ { return }  // It may not be ready.
+  (cells, rows) = (csv.rows(exported, ','), frame.runs())
+  columns = if state.is_showing_changes() { 2 } else { 1 }
+  for at in 0..state.study.sheet.jobs.size {
+    expect levels_in(rows[4 + at]).map(drawn => drawn.text)
+      == cells[at + 1][8..8 + columns].filter(cell => not cell.is_empty())
   }
 }
 
@@ -123,6 +160,7 @@ test "whatever is pressed, the screen is true, and the work can be reloaded or u
     frame = user.frame()
     check_rows(frame, user.state)
     check_suggestions(frame, user.state)
+    if user.state.shows_levels { check_exported_levels(frame, user.state) }
   }
 
   expect Study.from_json(user.state.study.to_json()) == user.state.study
