@@ -1,6 +1,6 @@
 import ./samples { example, sheet_of }
 import ./sheet { Minutes }
-import ./sound { Criteria, Level, Limit }
+import ./sound { Criteria, Limit }
 
 const niosh = Criteria { limit: 85, exchange_rate: 3 }
 

@@ -107,16 +107,59 @@ pub proof fn louder_never_counts_for_less(criteria: Criteria, quieter: Level, lo
 
   claim criteria.intensity(quieter) <= criteria.intensity(louder)
 
+  spec limit = criteria.limit.units
+  intensity_rises(quieter.units - limit, louder.units - limit, criteria.exchange_rate)
+}
+
+pub proof fn intensity_rises(low: Excess, high: Excess, exchange_rate: ExchangeRate) {
+  require low <= high
+
+  claim intensity_at(low, exchange_rate) <= intensity_at(high, exchange_rate)
+
   prove factors_rise
   prove has_rising_rows(factors)
 
-  spec steps = criteria.exchange_rate.units
-  spec low = quieter.units - criteria.limit.units
-  spec high = louder.units - criteria.limit.units
+  spec steps = exchange_rate.units
   prove low.floor_div(steps) <= high.floor_div(steps)
   prove if low.floor_div(steps) == high.floor_div(steps) {
     factors[steps][low.floor_mod(steps)] <= factors[steps][high.floor_mod(steps)]
   }
+}
+
+const factors_start_at_one: Bool = has_rows_from_one(factors)
+
+// Whether each row starts at exactly 1, and goes on with at least 1 + 2^-12.
+fn has_rows_from_one(rows: [[Factor; 100]; 101]) -> Bool {
+  claim if result {
+    every steps in 20..=100 { rows[steps][0] == 1 << 52 and rows[steps][1] >= 4097 << 40 }
+  }
+
+  for steps in 20..101 {
+    if rows[steps][0] != 1 << 52 or rows[steps][1] < 4097 << 40 { return false }
+  }
+
+  true
+}
+
+// Eight hours at the limit are exactly a full dose, and 0.1 dB louder they're more.
+pub proof fn the_limit_is_exact(exchange_rate: ExchangeRate) {
+  claim 480 * intensity_at(0, exchange_rate) == full_dose
+  claim 480 * intensity_at(1, exchange_rate) > full_dose
+
+  prove factors_start_at_one
+  prove has_rows_from_one(factors)
+}
+
+pub proof fn two_halvings_are_a_quarter(excess: Excess, exchange_rate: ExchangeRate) {
+  require excess <= -2 * exchange_rate.units
+
+  claim intensity_at(excess, exchange_rate) <= 1 << 38
+
+  spec steps = exchange_rate.units
+  prove factors_start_at_one
+  prove has_rows_from_one(factors)
+  prove (-2 * steps).floor_div(steps) == -2 and (-2 * steps).floor_mod(steps) == 0
+  intensity_rises(excess, -2 * steps, exchange_rate)
 }
 
 // What one minute at a station counts for when tasks are ranked. A day of these fits in an i128.

@@ -71,6 +71,12 @@ pub fn percent(exposure: sound.Exposure, is_lower_bound: Bool) -> Text {
 // part of a Summary, which a plan makes for every job.
 pub fn level(grid: Sheet, job: Job) -> Text {
   require job.minutes.size == grid.stations.size
+  claim if daily_level.of(grid, job) is some(found) {
+    result.bytes
+      == (if dose.is_fully_measured(grid, job) { "" } else { "≥" }).bytes + found.text().bytes
+  } else {
+    result.is_empty()
+  }
 
   known = dose.of(grid, job) else return ""
   decibels = daily_level.of(grid, job) else return ""
