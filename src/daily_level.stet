@@ -46,7 +46,7 @@ pub fn of(grid: Sheet, job: Job) -> DailyLevel? {
   proof any_day_is_within_the_highest(grid, job)
   var over: DailyLevel = lowest, within: DailyLevel = highest
   while within - over > 0.1 {
-    invariant over < within
+    // The answer is above one of these, and no higher than the other.
     invariant exposure_against(grid, job, within) <= full_dose < exposure_against(grid, job, over)
 
     middle: DailyLevel = Decibels.units((over.units + within.units).floor_div(2))

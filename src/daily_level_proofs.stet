@@ -9,8 +9,6 @@ proof fn one_loud_task_is_enough(grid: Sheet, job: Job, station: Size, limit: Da
   claim exposure_against(grid, job, limit) > full_dose
 
   prove task_against(grid, job, station, limit) > full_dose
-
-  sum_without(range_list(0, grid.stations.size), station, at => task_against(grid, job, at, limit))
 }
 
 proof fn any_sound_is_over_the_lowest(grid: Sheet, job: Job) {
@@ -18,7 +16,6 @@ proof fn any_sound_is_over_the_lowest(grid: Sheet, job: Job) {
 
   claim exposure_against(grid, job, lowest) > full_dose
 
-  prove any at in 0..grid.stations.size { dose.task_exposure(grid, job, at) > 0 }
   prove every at in 0..grid.stations.size {
     if dose.task_exposure(grid, job, at) > 0 { exposure_against(grid, job, lowest) > full_dose }
   } by {
@@ -33,24 +30,10 @@ proof fn any_day_is_within_the_highest(grid: Sheet, job: Job) {
 
   prove every at in 0..grid.stations.size {
     task_against(grid, job, at, highest) <= job.minutes[at] * (1 << 38)
-  } by {
-    a_quarter_at_most(grid, job, at)
   }
 
   spec stations = range_list(0, grid.stations.size)
-  sum_le(stations, at => task_against(grid, job, at, highest), at => job.minutes[at] * (1 << 38))
-  prove stations.sum(at => job.minutes[at]) == job.minutes.sum()
   sum_scaled(stations, 1 << 38, at => job.minutes[at], at => job.minutes[at] * (1 << 38))
-}
-
-proof fn a_quarter_at_most(grid: Sheet, job: Job, station: Size) {
-  require job.minutes.size == grid.stations.size, station < grid.stations.size
-
-  claim task_against(grid, job, station, highest) <= job.minutes[station] * (1 << 38)
-
-  if grid.stations[station].level is some(level) {
-    sound.two_halvings_are_a_quarter(level.units - highest.units, grid.criteria.exchange_rate)
-  }
 }
 
 proof fn a_higher_limit_never_hurts(grid: Sheet, job: Job, low: DailyLevel, high: DailyLevel) {

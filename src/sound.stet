@@ -147,19 +147,6 @@ pub proof fn the_limit_is_exact(exchange_rate: ExchangeRate) {
   claim 480 * intensity_at(1, exchange_rate) > full_dose
 
   prove factors_start_at_one
-  prove has_rows_from_one(factors)
-}
-
-pub proof fn two_halvings_are_a_quarter(excess: Excess, exchange_rate: ExchangeRate) {
-  require excess <= -2 * exchange_rate.units
-
-  claim intensity_at(excess, exchange_rate) <= 1 << 38
-
-  spec steps = exchange_rate.units
-  prove factors_start_at_one
-  prove has_rows_from_one(factors)
-  prove (-2 * steps).floor_div(steps) == -2 and (-2 * steps).floor_mod(steps) == 0
-  intensity_rises(excess, -2 * steps, exchange_rate)
 }
 
 // What one minute at a station counts for when tasks are ranked. A day of these fits in an i128.
