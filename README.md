@@ -27,6 +27,8 @@ Press `b` and Enter to try the best change, and then `e` and Enter to write comp
 
 The time allowed at a level is 480 minutes ÷ 2^((level − limit) ÷ halving). A dose is the sum, over the stations, of the time spent divided by the time allowed. A `≥` means that an unmeasured task is left out of it.
 
+A job's daily level is the steady level that would give the same dose in eight hours, whatever its shift: limit + halving × log2(dose ÷ 100%). Press `v` to see those in place of the percentages. Like a dose, a level is rounded up, to the next 0.1 dB, so it's above the limit just when the job is over, and it has a `≥` if a task is unmeasured. It's empty where there's no dose, or a dose of nothing. The export's first table always ends with the levels before and after.
+
 A name that's too long for its column has a `…` for each part that's left out, and keeps what tells it from the others, as in `Pun…north` and `Pun…south`. If that can't be done in the room there is, it ends in its place on the sheet, so `Press…[3]` is the third job or station. Should that read as another name, the number goes up by the count of jobs or stations until it doesn't. Saved and exported names are whole.
 
 | Key | What it does |
@@ -44,6 +46,7 @@ A name that's too long for its column has a `…` for each part that's left out,
 | `p` | Plan the quieting for the whole factory |
 | `c` | List the changes being tried, and drop any |
 | Tab | Switch between the sheet as measured and with the changes |
+| `v` | Switch the grid between percentages and daily levels in dB(A). Suggestions and the plan stay in percentages, and the choice isn't saved or undone |
 | `e` | Export the comparison as CSV |
 | `u`, `?`, `q` | Undo, help, quit |
 
@@ -71,6 +74,12 @@ Each proof is about calls that return, and stops before the screen and the files
 - A job has a dose just when its minutes add up exactly to its shift.
 - A job's result says "within" just when its minutes add up, all of its tasks are measured, and its dose is at most 100%. Its dose is rounded up to the next 0.1%, is above 100.0% just when the true one is, and has a `≥` just when a task is unmeasured. Of the verdicts, only "within" is green. Drawing each result in its own row, column and color is only tested.
 
+**Daily levels**
+- A job has one just when its minutes add up and it has a dose of more than nothing. It has a `≥` just when a task is unmeasured.
+- It's above the limit just when the job is over.
+- Eight hours at one station come to just that station's level.
+- The job's measured tasks would be within a limit set at that level, and over one that's 0.1 dB lower. That this is within 0.1 dB of the formula is only tested, on generated jobs. So are drawing the levels, and that `v` leaves the sheet alone.
+
 **Changes**
 - Quieting takes just its decibels off its station's level and off what that has left to lose, a swap trades just its minutes between its two jobs, and nothing else changes. A change is refused just when it doesn't fit. Building the change from what's typed, and describing it, are only tested.
 - The sheet behind the After figures is the measured one with each change that fits made in order, and every other change is marked as left out. Showing the warning and its reason is only tested.
@@ -91,11 +100,11 @@ Each proof is about calls that return, and stops before the screen and the files
 
 **The export**
 - A comparison is made just when there's a job, every job adds up and every change fits.
-- Each row of its first table has its job's results on the two sheets that it's given. That those are the measured and the changed sheet, the other tables and the CSV's quoting are only tested.
+- Each row of its first table has its job's results and daily levels on the two sheets that it's given. That those are the measured and the changed sheet, the other tables and the CSV's quoting are only tested.
 - It never writes to a file that was found to be the sheet's own, replaces another only when told that it may, and changes files in no other way. Recognizing the sheet's file, and that only a `y` allows a replacement, are only tested.
 
 ## What's only tested
-- The screen, its colors and the keys. Under random keys, every dose that's drawn is compared with the handbook's formula, and undo has to get back to the start. At every width, a dose is whole or left out, and a name in the grid that's cut is marked.
+- The screen, its colors and the keys. Under random keys, every dose or daily level that's drawn is compared with the handbook's formula, the levels with the export's too, and undo has to get back to the start. At every width, a dose or a level is whole or left out, and a name in the grid that's cut is marked.
 - That no two jobs or stations are drawn alike. That's tried on generated names that differ in one part, at 80 columns or more, as measured and with changes.
 - Saving, including full disks, power cuts, a kill, a lost terminal, two copies editing one file, and another program overwriting or removing it. Under random edits and mishaps, the screen has to say NOT SAVED just when the file lacks the sheet.
 - That a plan for 1,000 jobs and 100 stations takes under two seconds.
