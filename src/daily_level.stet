@@ -14,8 +14,9 @@ const highest: Decibels = 180
 
 pub type DailyLevel = Decibels where lowest <= it <= highest
 
-// What one of a job's tasks would add, if the limit were this. Only whether
-// a sum of these passes a full dose matters, so one that's far above the limit is counted short.
+// What one of a job's tasks would add, if the limit were this. All that matters is whether their
+// sum passes a full dose, so a task that's more than 110 dB above the limit counts as just that
+// loud.
 spec fn task_against(grid: Sheet, job: Job, station: Int, limit: DailyLevel) -> Int {
   level = grid.stations[station].level else return 0
   excess = min(level.units - limit.units, max_excess)
