@@ -65,43 +65,47 @@ Quietest goes by the levels with your changes, before the plan. Of equal levels,
 It counts the jobs that are over, within and unmeasured, before and after, lists its cuts from the loudest station down, and names each job that's still over or unmeasured. Enter adds the cuts as ordinary changes, after yours, and one `u` takes them all back. Esc changes nothing. There's no plan while an export would be refused as not ready.
 
 ## What's proved
-Each proof is about calls that return, and stops before the screen and the files.
+The proofs are about the answers that the program works out. They don't show that it never crashes. Getting what you type into the right cell or change, drawing the answers in the right place, and what ends up in a file are only tested.
 
 **Doses**
-- A dose is the sum of each task's minutes times what a minute at its level counts for. That a minute counts for what the formula says, to within rounding, is only tested, at every level and halving for three limits, which is proved to cover the other limits.
-- Of two tasks that tie exactly by the formula, the second is never the largest contributor. It's the first measured task with the most minutes times a weight for its level. That the weights rank tasks as the formula does, when they don't tie, is only tested, at every level and halving.
-- A minute at a louder level never counts for less.
+- A dose is the sum of each task's minutes times what a minute at its level counts for, and a louder minute never counts for less. That a minute counts for what the formula says is only tested, at every level and halving. The other rules about doses rest on that test.
+- The largest contributor is a measured task, and never the second of two that tie exactly by the formula. That it's the one which adds most rests on a test too, at every level and halving.
 - A job has a dose just when its minutes add up exactly to its shift.
-- A job's result says "within" just when its minutes add up, all of its tasks are measured, and its dose is at most 100%. Its dose is rounded up to the next 0.1%, is above 100.0% just when the true one is, and has a `≥` just when a task is unmeasured. Of the verdicts, only "within" is green. Drawing each result in its own row, column and color is only tested.
+- A job is "within" just when its minutes add up, all of its tasks are measured, and its dose is at most 100%. No other verdict is green.
+- A dose is rounded up to the next 0.1%, so rounding never takes it across 100%. It has a `≥` just when a task is unmeasured.
 
 **Daily levels**
 - A job has one just when its minutes add up and it has a dose of more than nothing. It has a `≥` just when a task is unmeasured.
 - It's above the limit just when the job is over.
 - Eight hours at one station come to just that station's level.
-- The job's measured tasks would be within a limit set at that level, and over one that's 0.1 dB lower. That this is within 0.1 dB of the formula is only tested, on generated jobs. So are drawing the levels, and that `v` leaves the sheet alone.
+- The job's measured tasks would be within a limit set at that level, and over one that's 0.1 dB lower. That this is within 0.1 dB of the formula is only tested, on generated jobs. It's also only tested that `v` leaves the sheet alone.
 
 **Changes**
-- Quieting takes just its decibels off its station's level and off what that has left to lose, a swap trades just its minutes between its two jobs, and nothing else changes. A change is refused just when it doesn't fit. Building the change from what's typed, and describing it, are only tested.
-- The sheet behind the After figures is the measured one with each change that fits made in order, and every other change is marked as left out. Showing the warning and its reason is only tested.
+- Quieting takes just its decibels off its station's level and off what that has left to lose, a swap trades just its minutes between its two jobs, and nothing else changes. The words that describe a change are only tested.
+- A change is refused just when it doesn't fit. Quieting fits if the station is measured, has that much left to lose and stays at 0 dB(A) or more. A swap fits if both jobs add up and have the minutes, and neither station is kept.
+- The sheet with changes is the measured one with each change that fits made in order, and every other change is marked as left out. The reason that's given is only tested.
 - Adding or dropping a change leaves the measurements alone. No change alters a shift, a job's total minutes or the total minutes worked at a station, or gives an unmeasured station a level.
-- However many changes there are, no station loses more than was set for it, and nobody's minutes at a kept station change. Setting and showing those two are only tested.
-- A change never names a job or a station that isn't there. Removing one drops just the changes that name it, and after a removal or an addition the others name what they did. That names are distinct is checked as they're typed or read.
+- However many changes there are, no station loses more than was set for it, and nobody's minutes at a kept station change.
+- A change never names a job or a station that isn't there. Removing one drops just the changes that name it, and after a removal or an addition the others name what they did. That the minutes stay under the right stations after a removal is only tested.
 
 **Suggestions**
-- Each one can be made to the sheet that it's for, and takes just its saving off the job's dose. It gives nobody an unmeasured task, and gives a colleague more noise only if they're then within the limit. Drawing the dose that it promises is only tested.
-- They're in order of saving, and each quieting is by the cut that was set, or by what the station has left if that's less. Every station that's loud enough to take that is there, if it would help. The list that `b` opens is for the selected job, the cut that was set and the sheet with its changes. That the best swap with each colleague is found is only tested, against trying every swap on small sheets.
+- Each one can be made to the sheet that it's for, and takes just its saving off the job's dose. It gives nobody an unmeasured task, and gives a colleague more noise only if they're then within the limit. The percentage that's shown beside it is only tested.
+- They're in order of saving, and each quieting is by the cut that was set, or by what the station has left if that's less. Every station where that would help is listed, unless it would go below 0 dB(A).
+- The list that `b` opens is for the selected job, the cut that was set and the sheet with its changes.
+- That any swap is suggested, and that it's the best with that colleague, are only tested, against trying every swap on small sheets.
 
 **The plan**
 - Its cuts are at measured stations, leave them at 0 dB(A) or more, and with your changes take no more than a station can lose, or than 10 dB for a blank.
 - It leaves no job's measured tasks over the limit if any such cuts would bring them to 100% or less.
-- Any cut that was 0.1 dB smaller would put another job over, except at a station that was measured above the limit and where a job that's still over works.
-- It's refused just when an export would be. Accepting it adds its list of cuts after your changes, which quiets each station by just the cut that was chosen, and leaves the measurements alone. Each job's result before and after is true of the sheet without those cuts and with them.
-- Many plans can meet all of that. That it's the one which the four steps give, in the right order, is only tested, against following them by trial on small sheets. So are its counts, its wording and its scrolling.
+- Any cut that was 0.1 dB smaller would put another job over, except at the stations that step 2 keeps whole. That those do keep their whole cut is only tested, so nothing is proved about how much a plan helps a job that's out of reach.
+- It's refused just when a comparison would be.
+- Accepting it adds its cuts after your changes, quiets each station by just its cut, and leaves the measurements alone. The dose and verdict that it gives each job, before and after, are those of the sheet without the cuts and with them.
+- Many plans can meet all of that. That it's the one which the four steps give is only tested, against following them by trial on small sheets. So are its counts of jobs, and the order of its cuts.
 
 **The export**
 - A comparison is made just when there's a job, every job adds up and every change fits.
-- Each row of its first table has its job's results and daily levels on the two sheets that it's given. That those are the measured and the changed sheet, the other tables and the CSV's quoting are only tested.
-- It never writes to a file that was found to be the sheet's own, replaces another only when told that it may, and changes files in no other way. Recognizing the sheet's file, and that only a `y` allows a replacement, are only tested.
+- Its first table has a row for each job, with that job's dose, verdict, largest contributor and daily level, before and after. That "before" is the measured sheet and "after" is the changed one is only tested. So are the headings, the shifts, the other tables, and the quoting and marking of names.
+- It never writes to a file that it has recognized as the sheet's own, and never replaces another without permission. Recognizing the sheet's file, and that only a `y` gives permission, are only tested.
 
 ## What's only tested
 - The screen, its colors and the keys. Under random keys, every dose or daily level that's drawn is compared with the handbook's formula, the levels with the export's too, and undo has to get back to the start. At every width, a dose or a level is whole or left out, and a name in the grid that's cut is marked.
