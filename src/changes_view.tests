@@ -1,5 +1,5 @@
-import ./driver { Driver, delete, down, escape, home, left, line_of, right, up }
-import ./samples { factory, improved_factory }
+import ./driver { Driver, backspace, delete, down, escape, home, left, line_of, right, up }
+import ./samples { example, factory, improved_factory }
 import ./study { Study }
 
 test "changes are listed, and dropped one at a time" {
@@ -35,4 +35,16 @@ test "the change that's dropped is the one that's selected" {
   var user = Driver(improved_factory())
   expect user.press("c" + delete).contains("1. Swap 120 min")
   expect user.state.study.changes == improved_factory().changes[1..]
+}
+
+test "one Delete too many in the list leaves the measurement behind it alone" {
+  var user = Driver(example())
+  screen = user.press("{up}m1\rc{delete.repeat(3)}{backspace}")
+  expect user.state.study == example()
+  expect screen.contains("Changes being tried") and screen.contains("There are no changes left.")
+
+  after = user.press(escape)
+  expect line_of(after, "dB(A)").starts_with("dB(A) 94.0")
+  expect line_of(after, "Operator").contains("│ 234.2% OVER")
+  expect user.press("uc").contains("1. Quiet Press by 1.0 dB")
 }

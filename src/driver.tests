@@ -13,6 +13,7 @@ pub const home = "\x1b[H"
 pub const end = "\x1b[F"
 pub const page_up = "\x1b[5~"
 pub const delete = "\x1b[3~"
+pub const backspace = "\x7f"
 pub const escape = "\x1b"
 pub const clear = "\x15"  // Ctrl-U empties an answer.
 

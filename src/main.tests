@@ -5,7 +5,7 @@ import system { FakeDisk, FakeEnv, FakeLog, FakeStdin, FakeStdout }
 import tasks
 import unix { FakeTerminal }
 import ./comparison
-import ./driver { escape, home }
+import ./driver { backspace, delete, escape, home, up }
 import ./samples { example, improved_factory }
 import ./sheet { Sheet }
 import ./study { Study }
@@ -81,6 +81,15 @@ test "the settings are there the next time, and so the plan is the same" {
   expect main() == 0
   expect saved_study().changes.map(tried => tried.describe(example().sheet))
     == ["Quiet Press by 3.0 dB", "Quiet Grinder by 10.0 dB"]
+}
+
+test "one Delete too many in the list of changes leaves the measurements in the file" {
+  run_as_written()
+  Fs.files["factory.json"] = example().to_json().into_bytes()
+  Stdin.after(1s, "{up}m1\rc{delete.repeat(3)}{backspace}")
+  Stdin.after(2s, escape)
+  Stdin.after(3s, "q")
+  expect main() == 0 and saved_study() == example()
 }
 
 test "looking at a sheet doesn't write to it" {

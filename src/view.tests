@@ -118,6 +118,17 @@ test "Delete empties a number or removes what's named, and u brings it all back"
   expect user.state.study == Study(factory()) and user.press("u").contains("nothing to undo")
 }
 
+test "emptying a level or some minutes says what was there, and how to get it back" {
+  var user = Driver(example())
+  var screen = user.press(up + delete)
+  expect line_of(screen, "dB(A)").starts_with("dB(A) ? 90.5")
+  expect screen.contains("Emptied Press's level, which was 94.0 dB(A). Press u to undo.")
+
+  screen = user.press("u" + down + delete)
+  expect line_of(screen, "Operator").ends_with("│ 120 min short")
+  expect screen.contains("Emptied Operator's 120 min at Press. Press u to undo.")
+}
+
 test "quieting a machine and swapping tasks show before and after, and Tab goes back" {
   var user = Driver(Study(factory()), (100, 24))
   expect line_of(user.press("m6\r"), "Operator").ends_with("│ 214.1% 101.6% OVER Saw")
