@@ -267,6 +267,10 @@ pub fn App.list_changes(edit self) {
 }
 
 pub fn App.drop_selected_change(edit self) {
+  // If the list closed by itself, a key that was meant for it would go to the grid.
+  claim @mode == old @mode
+  claim @study.sheet == (old @study).sheet
+
   var edited = @study
   edited.drop_change(@selected)
   @replace_study(edited)

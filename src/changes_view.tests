@@ -1,4 +1,7 @@
-import ./driver { Driver, backspace, delete, down, escape, home, left, line_of, right, up }
+import sim
+import ./driver {
+  Driver, backspace, delete, down, end, escape, home, left, line_of, page_up, right, up,
+}
 import ./samples { example, factory, improved_factory }
 import ./study { Study }
 
@@ -47,4 +50,26 @@ test "one Delete too many in the list leaves the measurement behind it alone" {
   expect line_of(after, "dB(A)").starts_with("dB(A) 94.0")
   expect line_of(after, "Operator").contains("│ 234.2% OVER")
   expect user.press("uc").contains("1. Quiet Press by 1.0 dB")
+}
+
+// Every key but Esc and Ctrl-C. Those that drop a change come up most.
+fn list_keys() -> List<Text> {
+  named: List<Text> = [up, down, left, right, home, end, page_up, "\r", "\t"]
+  printable = List.filled_by(95, at => "{Char(u8(0x20 + at))}")
+  named + printable + List.filled(50, Text(delete)) + List.filled(50, Text(backspace))
+}
+
+test "whatever is pressed in the list, it stays open until Esc and alters no measurement" (
+  choices: [u8; 12],
+) {
+  all_keys = list_keys()
+  var user = Driver(improved_factory())
+  _ = user.press(sim.one_of(["", up, up + up, home]) + "c")
+  for choice in choices {
+    screen = user.press(all_keys[choice % all_keys.size])
+    expect screen.contains("Changes being tried") and user.state.study.sheet == factory()
+    expect screen.contains("There are no changes left.") == user.state.study.changes.is_empty()
+  }
+
+  expect not user.press(escape).contains("Changes being tried")
 }

@@ -1,5 +1,7 @@
 import ./change { Quieting }
-import ./driver { Driver, clear, delete, down, end, escape, home, left, line_of, right, up }
+import ./driver {
+  Driver, backspace, clear, delete, down, end, escape, home, left, line_of, right, up,
+}
 import ./samples { example, factory, improved_factory, sheet_of }
 import ./sheet { Minutes, Name, Sheet }
 import ./sound { Criteria, Level }
@@ -127,6 +129,41 @@ test "emptying a level or some minutes says what was there, and how to get it ba
   screen = user.press("u" + down + delete)
   expect line_of(screen, "Operator").ends_with("│ 120 min short")
   expect screen.contains("Emptied Operator's 120 min at Press. Press u to undo.")
+}
+
+const ways_to_empty: [Str] = [delete, backspace, "\r" + clear + "\r"]
+
+// It mustn't offer u for a cell that was already empty, since that would undo something else.
+test "however a level is emptied, the screen says what was there, if anything was" {
+  at = each(0..5)
+  station = example().sheet.stations[at]
+  var user = Driver(example())
+  screen = user.press(up + right.repeat(at) + each(ways_to_empty))
+  expect user.state.study.sheet.stations[at].level is none
+  expect screen.contains("Press u to undo.") == (station.level is not none)
+  expect screen.contains("{station.name}'s level, which was {station.level_text()} dB(A)")
+    == (station.level is not none)
+
+  _ = user.press("u")
+  expect user.state.study == example()
+}
+
+test "however minutes are emptied, the screen says what was there, if anything was" {
+  (row, column) = (each(0..5), each(0..5))
+  (job, station) = (example().sheet.jobs[row], example().sheet.stations[column])
+  minutes = job.minutes[column]
+
+  // Without these minutes in the shift, = empties the cell too.
+  var study = example()
+  study.set_shift(row, job.shift - minutes)
+  var user = Driver(study)
+  screen = user.press(down.repeat(row) + right.repeat(column) + each(ways_to_empty + ["0\r", "="]))
+  expect user.state.study.sheet.jobs[row].minutes[column] == 0
+  expect screen.contains("Press u to undo.") == (minutes > 0)
+  expect screen.contains("{job.name}'s {minutes} min at {station.name}") == (minutes > 0)
+
+  _ = user.press("u")
+  expect user.state.study == study
 }
 
 test "quieting a machine and swapping tasks show before and after, and Tab goes back" {
