@@ -36,7 +36,7 @@ A name that's too long for its column has a `…` for each part that's left out,
 | Arrows, Home, End, Page Up, Page Down | Move |
 | Enter, or a digit | Edit the cell. A blank level is unmeasured |
 | `=` | Set the cell so that the job's minutes add up |
-| Delete | Empty a number, or on a name, remove that job or station |
+| Delete | Empty a number, or on a name, remove that job or station. It says what was there |
 | `s`, `j` | Add a station or a job |
 | `l`, `h` | Set the daily limit, or the increase that halves the time |
 | `x` | Set the most dB that this station can lose, over all changes together. It opens holding the present value. Blank is unknown, and holds nothing back except in a plan |
@@ -44,7 +44,7 @@ A name that's too long for its column has a `…` for each part that's left out,
 | `b`, `d` | List the job's best changes, or set how many dB they quiet a station by |
 | `m`, `w` | Try quieting this station, or swapping this task for another job's |
 | `p` | Plan the quieting for the whole factory |
-| `c` | List the changes being tried, and drop any |
+| `c` | List the changes being tried, and drop any. The list stays open until Esc, even when none is left |
 | Tab | Switch between the sheet as measured and with the changes |
 | `v` | Switch the grid between percentages and daily levels in dB(A). Suggestions and the plan stay in percentages, and the choice isn't saved or undone |
 | `e` | Export the comparison as CSV |

@@ -2,7 +2,7 @@
 import ./advice { Suggestion }
 import ./change { Misfit, Swap, SwapMinutes }
 import ./comparison
-import ./cursor { Cursor }
+import ./cursor { Cell, Cursor }
 import ./entry { Question }
 import ./export_file { Request, Result }
 import ./plan { Plan }
@@ -75,6 +75,30 @@ fn App.replace_study(edit self, take edited: Study) {
   @move(0, 0)
 }
 
+// Takes the study as it is once this question has been answered, by typing or by a single key.
+fn App.take_answer(edit self, question: Question, take edited: Study) {
+  if question is :cell(cell) { @notice = emptying_notice(cell, @study.sheet, edited.sheet) }
+  @replace_study(edited)
+}
+
+const undo_hint = "Press u to undo."
+
+// Returns none unless the cell had a level or some minutes, and no longer does.
+fn emptying_notice(cell: Cell, before: Sheet, after: Sheet) -> Notice? {
+  match cell {
+    :level(station) if after.stations[station].level is none => {
+      was = before.stations[station]
+      :news("Emptied {was.name}'s level, which was {try was.level} dB(A). {undo_hint}")
+    }
+    :minutes(job, station) if after.jobs[job].minutes[station] == 0 => {
+      (name, minutes) = (before.jobs[job].name, before.jobs[job].minutes[station])
+      if minutes == 0 { return none }
+      :news("Emptied {name}'s {minutes} min at {before.stations[station].name}. {undo_hint}")
+    }
+    else => none
+  }
+}
+
 // The numbers on the changed sheet aren't the measurements, so an edit there would go astray.
 fn App.refuses_edit(edit self) -> Bool {
   if @is_showing_changes() { @warn("Press Tab to edit the sheet as it was measured.") }
@@ -111,7 +135,7 @@ pub fn App.submit(edit self) {
   :asking(question) = @mode else panic("only a question has an answer to submit")
   var edited = @study
   question.answer(edit edited, @typed) catch refusal { return @warn(refusal.message) }
-  @replace_study(edited)
+  @take_answer(question, edited)
   @mode = :browsing
 
   match question {
@@ -140,7 +164,7 @@ pub fn App.fill_shift(edit self) {
 
   var edited = @study
   edited.set_minutes(job, station, minutes)
-  @replace_study(edited)
+  @take_answer(:cell(:minutes(job, station)), edited)
 }
 
 // Empties a number, or removes the job or the station whose name this is.
@@ -154,21 +178,22 @@ pub fn App.erase(edit self) {
     :shift(_) => return @warn("A job needs a shift. To remove the job, move to its name.")
     :station_name(station) => {
       edited.remove_station(station)
-      @notice = removal_notice(@study.sheet.stations[station].name, @study, edited)
+      return @take_removal(@study.sheet.stations[station].name, edited)
     }
     :job_name(job) => {
       edited.remove_job(job)
-      @notice = removal_notice(@study.sheet.jobs[job].name, @study, edited)
+      return @take_removal(@study.sheet.jobs[job].name, edited)
     }
   }
 
-  @replace_study(edited)
+  @take_answer(:cell(cell), edited)
 }
 
-fn removal_notice(name: Str, before: Study, after: Study) -> Notice {
-  dropped = before.changes.size - after.changes.size
+fn App.take_removal(edit self, name: Str, take edited: Study) {
+  dropped = @study.changes.size - edited.changes.size
   changes = if dropped == 0 { "" } else { " and {dropped.with_noun("change", "changes")}" }
-  :news("Removed {name}{changes}. Press u to undo.")
+  @notice = :news("Removed {name}{changes}. {undo_hint}")
+  @replace_study(edited)
 }
 
 const no_station = "Move to a station's column first."
@@ -270,11 +295,11 @@ pub fn App.drop_selected_change(edit self) {
   // If the list closed by itself, a key that was meant for it would go to the grid.
   claim @mode == old @mode
   claim @study.sheet == (old @study).sheet
+  claim @study.changes == (old @study).changes.without(old @selected)
 
   var edited = @study
   edited.drop_change(@selected)
   @replace_study(edited)
-  if @study.changes.is_empty() { @mode = :browsing }
 }
 
 pub fn App.start_export(edit self) {

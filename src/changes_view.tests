@@ -12,7 +12,7 @@ test "changes are listed, and dropped one at a time" {
   expect line_of(user.press(down + delete + escape), "Operator").contains("│ 214.1% 101.6%")
 
   expect user.press("c" + delete).contains("as measured") and user.state.study == Study(factory())
-  expect user.press("c").contains("No changes are being tried yet.")
+  expect user.press(escape + "c").contains("No changes are being tried yet.")
 }
 
 test "a change that stops fitting is pointed out" {
