@@ -18,6 +18,7 @@
 12. A job's daily level is within 0.1 dB of the formula's, and eight hours at one station read as just that station's level.
 13. The screen and the export give the same levels, and `v` changes nothing in my sheet.
 14. Keys pressed in the list of changes never alter a measurement.
+15. Undoing some steps and then redoing as many gives back just the sheet, settings and changes that I had.
 
 ## Other rules
 - A new sheet starts at 85 dB(A) and 3 dB, a new job has a 480-minute shift, and suggestions quiet a station by 5 dB. A new station, or one in an old file, isn't kept, and the most it can lose is blank.
@@ -45,7 +46,7 @@
 - A plan is for the sheet with my changes, whichever is shown. Its counts before the plan include them, and a job works where my swaps have put it. Only "measured above the limit" goes by the level before my changes, and a station that's just at the limit isn't above it.
 - A plan counts a job as its row would show it, so one that's over by its measured tasks counts as over, and not as unmeasured.
 - Emptying a level or some minutes says what was there and that `u` undoes it, whether it's done by Delete, by `=`, or by typing a blank or 0 minutes. A cell that was already empty gets no message.
-- Undo goes back as far as the start of this run.
+- Undo goes back as far as the start of this run. A redo is saved, and can be undone. An answer that's refused or changes nothing isn't a step, so it leaves what there is to redo. Adding a station and typing its level are two steps.
 - If the sheet can't be saved, or another program has changed its file, the screen says so within a few seconds, and quitting prints the sheet, as one line of JSON, and exits with 1, edit or no edit. There's no recovery file. A file that's been removed is written again by the next edit, and until then counts as changed. A file that isn't a valid sheet is refused and left alone.
 - A sheet that's a link leading out of the current folder is refused. The file itself has to be named.
 - In an export, a name that a spreadsheet would run or change, such as =A1, 3-1 or 007, has a ' before it. A level below 0 doesn't, but each cell of its row is in quotes, which a spreadsheet reads the same.

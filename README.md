@@ -48,7 +48,8 @@ A name that's too long for its column has a `…` for each part that's left out,
 | Tab | Switch between the sheet as measured and with the changes |
 | `v` | Switch the grid between percentages and daily levels in dB(A). Suggestions and the plan stay in percentages, and the choice isn't saved or undone |
 | `e` | Export the comparison as CSV |
-| `u`, `?`, `q` | Undo, help, quit |
+| `u`, `r` | Undo a step, or redo what `u` took back. Each says which step it was, with both values of a number. Any new edit, setting or change leaves nothing to redo |
+| `?`, `q` | Help, quit |
 
 The line below the suggestions has both settings for the station that you're on.
 

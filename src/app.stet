@@ -24,6 +24,10 @@ pub type Mode =
 // A line that's shown until the user does something else.
 pub type Notice = news(Text) | warning(Text)
 
+// An edit, a setting or a change. `study` is what undoing it gives, or once it's undone, what
+// redoing it gives. `words` follow "Undid" or "Redid".
+data Step { words: Text, study: Study }
+
 pub type App {
   pub readonly study: Study,
   pub readonly cursor: Cursor,
@@ -38,7 +42,9 @@ pub type App {
   // Whether the grid has daily levels in place of percentages.
   pub readonly shows_levels: Bool = false,
   wants_changes_shown: Bool = false,
-  past: List<Frozen<Study>> = [],
+  // The next step to undo, and the next to redo, are each at the end.
+  past: List<Frozen<Step>> = [],
+  undone: List<Frozen<Step>> = [],
 }
 
 pub fn App.new(take study: Study) -> App {
@@ -69,16 +75,18 @@ pub fn App.move(edit self, down: Int, right: Int) {
 fn App.warn(edit self, take message: Text) { @notice = :warning(message) }
 
 // Every edit comes through here, so that it can be undone.
-fn App.replace_study(edit self, take edited: Study) {
+fn App.replace_study(edit self, take edited: Study, take words: Text) {
   if edited == @study { return }
-  @past.push(Frozen.of(replace(edit @study, edited)))
+  @past.push(Frozen.of(Step { words, study: replace(edit @study, edited) }))
+  @undone.clear()
   @move(0, 0)
 }
 
 // Takes the study as it is once this question has been answered, by typing or by a single key.
 fn App.take_answer(edit self, question: Question, take edited: Study) {
   if question is :cell(cell) { @notice = emptying_notice(cell, @study.sheet, edited.sheet) }
-  @replace_study(edited)
+  words = question.describe_answer(@study, edited)
+  @replace_study(edited, words)
 }
 
 const undo_hint = "Press u to undo."
@@ -106,10 +114,22 @@ fn App.refuses_edit(edit self) -> Bool {
 }
 
 pub fn App.undo(edit self) {
-  earlier = @past.pop() else return @warn("There's nothing to undo.")
-  @study = earlier.value
+  step = @past.pop() else return @warn("There's nothing to undo.")
+  @undone.push(@cross(step))
+  @notice = :news("Undid {step.words}. Press r to redo.")
+}
+
+pub fn App.redo(edit self) {
+  step = @undone.pop() else return @warn("There's nothing to redo.")
+  @past.push(@cross(step))
+  @notice = :news("Redid {step.words}. {undo_hint}")
+}
+
+// Goes to the study on the other side of a step, and returns the step that leads back.
+fn App.cross(edit self, step: Frozen<Step>) -> Frozen<Step> {
+  back = Step { words: step.words, study: replace(edit @study, step.study) }
   @move(0, 0)
-  @notice = :news("Undone.")
+  Frozen.of(back)
 }
 
 pub fn App.ask(edit self, question: Question, take typed: Text = "") {
@@ -193,7 +213,7 @@ fn App.take_removal(edit self, name: Str, take edited: Study) {
   dropped = @study.changes.size - edited.changes.size
   changes = if dropped == 0 { "" } else { " and {dropped.with_noun("change", "changes")}" }
   @notice = :news("Removed {name}{changes}. {undo_hint}")
-  @replace_study(edited)
+  @replace_study(edited, "removing {name}{changes}")
 }
 
 const no_station = "Move to a station's column first."
@@ -206,8 +226,9 @@ pub fn App.ask_can_lose(edit self) {
 pub fn App.toggle_kept(edit self) {
   station = @cursor.station() else return @warn(no_station)
   var edited = @study
-  edited.set_kept(station, not @study.sheet.stations[station].is_kept)
-  @replace_study(edited)
+  was = @study.sheet.stations[station]
+  edited.set_kept(station, not was.is_kept)
+  @replace_study(edited, "{if was.is_kept { "unmarking" } else { "marking" }} {was.name} as kept")
 }
 
 pub fn App.start_quieting(edit self) {
@@ -268,7 +289,7 @@ pub fn App.try_suggestion(edit self, chosen: Suggestion) {
 
   var edited = @study
   edited.try_change(chosen.change) catch _ { panic("a suggestion fits the sheet it was made for") }
-  @replace_study(edited)
+  @replace_study(edited, entry.trying(chosen.change, @study.sheet))
   @mode = :browsing
 }
 
@@ -281,7 +302,7 @@ pub fn App.show_plan(edit self) {
 pub fn App.accept_plan(edit self, shown: Plan) {
   claim @study == shown.study.value
 
-  @replace_study(shown.study.value)
+  @replace_study(shown.study.value, "adding the plan's {shown.cuts.size.with_noun("cut", "cuts")}")
   if not shown.cuts.is_empty() { @wants_changes_shown = true }
   @mode = :browsing
 }
@@ -299,7 +320,7 @@ pub fn App.drop_selected_change(edit self) {
 
   var edited = @study
   edited.drop_change(@selected)
-  @replace_study(edited)
+  @replace_study(edited, "dropping \"{@study.changes[@selected].describe(@study.sheet)}\"")
 }
 
 pub fn App.start_export(edit self) {

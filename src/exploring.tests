@@ -14,6 +14,7 @@ const moves: [Str] = [up, down, down, left, right, right, home, end, "\t", "\r",
 const commands: [Str] = [
   "=",
   "u",
+  "r",
   "b",
   "b\r",
   "c",

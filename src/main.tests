@@ -5,7 +5,7 @@ import system { FakeDisk, FakeEnv, FakeLog, FakeStdin, FakeStdout }
 import tasks
 import unix { FakeTerminal }
 import ./comparison
-import ./driver { backspace, delete, escape, home, up }
+import ./driver { backspace, delete, escape, home, left, up }
 import ./samples { example, improved_factory }
 import ./sheet { Sheet }
 import ./study { Study }
@@ -90,6 +90,15 @@ test "one Delete too many in the list of changes leaves the measurements in the 
   Stdin.after(2s, escape)
   Stdin.after(3s, "q")
   expect main() == 0 and saved_study() == example()
+}
+
+test "a measurement that r brings back is in the file" {
+  run_as_written()
+  Fs.files["factory.json"] = example().to_json().into_bytes()
+  Stdin.after(1s, "{up}97\r{left}m5\ruu")
+  Stdin.after(2s, "rq")
+  expect main() == 0
+  expect saved_study().sheet.stations[0].level == 97 and saved_study().changes.is_empty()
 }
 
 test "looking at a sheet doesn't write to it" {

@@ -31,12 +31,16 @@ fn has_printed(running: HostProcess, name: Str) -> Bool {
   running.terminal_output().contains("\"name\":\"{name}\"")
 }
 
-test "each edit and each undo is saved without waiting for a quit" with scenarios {
+test "each edit, undo and redo is saved without waiting for a quit" with scenarios {
   scenarios.run(program.main, autostart: false, () => {
     running = start()
     running.type_text("jWelder\r")
     expect becomes_true(1s, () => is_saved("Welder"))
     running.type_text("jDriver\r")
+    expect becomes_true(1s, () => is_saved("Driver"))
+    running.type_text("u")
+    expect becomes_true(1s, () => not is_saved("Driver"))
+    running.type_text("r")
     expect becomes_true(1s, () => is_saved("Driver"))
     running.type_text("u")
     expect becomes_true(1s, () => not is_saved("Driver"))

@@ -27,6 +27,30 @@ test "one u too many says which measurement it took back, and r brings it back" 
   expect user.press("r").contains("There's nothing to redo.") and user.state.study == edited
 }
 
+test "a plan's cuts go and come back together, whatever she looks at in between" {
+  var user = Driver(example())
+  _ = user.press("p\r")
+  expect user.press("u").contains("Undid adding the plan's 2 cuts.")
+  expect user.state.study == example()
+
+  screen = user.press("v{down}rc")
+  expect screen.contains("1. Quiet Press by 4.7 dB")
+    and screen.contains("2. Quiet Grinder by 0.6 dB")
+}
+
+test "a dropped change is named when u brings it back" {
+  var user = Driver(example())
+  screen = user.press("m1\rc{delete}{delete}{escape}u")
+  expect screen.contains(`Undid dropping "Quiet Press by 1.0 dB".`)
+    and screen.contains("with 1 change")
+}
+
+test "in a name, r is only a letter, and giving up on the name leaves the step to redo" {
+  var user = Driver(example())
+  expect user.press("l87\rujr").contains("New job's name: r") and user.state.study == example()
+  expect user.press(escape + "r").contains("8 h at 87.0 dB(A)")
+}
+
 // Each kind of step, as it's made from the operator's minutes at the press, and what it's called.
 const steps: [(Str, Str)] = [
   ("30\r", "changing Operator's minutes at Press from 90 to 30"),

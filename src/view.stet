@@ -129,6 +129,7 @@ fn browse(edit state: App) {
   if ui.is_pressed(:tab) { state.switch_sheet() }
   if ui.is_pressed(:char('v')) { state.switch_units() }
   if ui.is_pressed(:char('u')) { state.undo() }
+  if ui.is_pressed(:char('r')) { state.redo() }
   if ui.is_pressed(:char('q')) { ui.quit() }
 
   keys.line([
@@ -193,7 +194,7 @@ const key_guide: [(Str, Str)] = [
   ("Tab", "Switch between the sheet as measured and with changes."),
   ("v", "Switch between doses in percent and daily levels in dB(A)."),
   ("e", "Export the before and after comparison as CSV."),
-  ("u  q", "Undo, or quit. Edits are saved as you make them."),
+  ("u  r  q", "Undo, redo, or quit. Edits are saved as you make them."),
 ]
 
 fn help(edit state: App) {

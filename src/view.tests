@@ -268,11 +268,12 @@ test "the help fits on 80 by 24, with the keys for planning" {
   }
 }
 
-test "every line of the help is whole at 80 by 24, and one gives v" {
+test "every line of the help is whole at 80 by 24, and they give v and r" {
   var user = Driver(Study(factory()))
   screen = user.press("?")
   for (key, action) in key_guide { expect screen.contains("│ {key.pad_end(8)}{action} ") }
   expect line_of(screen, "│ v ").contains("daily levels in dB(A)")
+  expect line_of(screen, "│ u r ").contains("Undo, redo")
   expect screen.contains("leaves out a task that hasn't been measured.")
 }
 
