@@ -74,8 +74,26 @@ pub fn App.move(edit self, down: Int, right: Int) {
 
 fn App.warn(edit self, take message: Text) { @notice = :warning(message) }
 
+// The studies that undo and redo can reach, from the oldest on.
+spec fn App.timeline(self) -> [Study] {
+  @past.map(step => step.study) + [@study] + @undone.reversed().map(step => step.study)
+}
+
+// Whether the study is now so many steps along the same timeline.
+spec fn has_moved(before: App, after: App, steps: Int) -> Bool {
+  after.timeline() == before.timeline()
+    and after.past.size == before.past.size + steps
+    and before.timeline().get(after.past.size) == after.study
+}
+
 // Every edit comes through here, so that it can be undone.
 fn App.replace_study(edit self, take edited: Study, take words: Text) {
+  claim if (old edited) == old @study {
+    has_moved(old self, self, 0)
+  } else {
+    @undone.is_empty() and @timeline() == (old self).timeline()[..=(old @past.size)] + [old edited]
+  }
+
   if edited == @study { return }
   @past.push(Frozen.of(Step { words, study: replace(edit @study, edited) }))
   @undone.clear()
@@ -114,12 +132,16 @@ fn App.refuses_edit(edit self) -> Bool {
 }
 
 pub fn App.undo(edit self) {
+  claim has_moved(old self, self, if old @past.is_empty() { 0 } else { -1 })
+
   step = @past.pop() else return @warn("There's nothing to undo.")
   @undone.push(@cross(step))
   @notice = :news("Undid {step.words}. Press r to redo.")
 }
 
 pub fn App.redo(edit self) {
+  claim has_moved(old self, self, if old @undone.is_empty() { 0 } else { 1 })
+
   step = @undone.pop() else return @warn("There's nothing to redo.")
   @past.push(@cross(step))
   @notice = :news("Redid {step.words}. {undo_hint}")
