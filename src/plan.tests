@@ -76,6 +76,31 @@ test "a job out of reach keeps the cuts at its stations that were measured above
   expect planned(study).0 == "Quiet Saw by 10.0 dB, Quiet Fan by 80.1 dB"
 }
 
+test "a long shift that's out of reach keeps the cut at a station that's just at the limit" {
+  var study = one_job([("Lathe", 85)], [720])
+  study.set_shift(0, 720)
+  study.set_can_lose(0, 1)
+  expect planned(study) == ("Quiet Lathe by 1.0 dB", "119.1% OVER")
+}
+
+test "and at one below the limit, if the whole shift there would be over" {
+  var study = one_job([("Lathe", 85), ("Saw", 83.3), ("Drill", 83.2)], [600, 60, 60])
+  study.set_shift(0, 720)
+  for station, most in [Level(1), 2, 2] { study.set_can_lose(station, most) }
+  expect for_study(study).before[0].dose == "141.7%"
+  expect planned(study) == ("Quiet Lathe by 1.0 dB, Quiet Saw by 2.0 dB", "112.8% OVER")
+}
+
+test "but not where the whole shift would be exactly 100%" {
+  (shift, saw, dose): (Minutes, Level, Str) =
+    each((480, 85, "367.5% OVER"), (960, 82, "392.5% OVER"))
+  var study = one_job([("Press", 94), ("Saw", saw)], [240, shift - 240])
+  study.set_shift(0, shift)
+  study.set_can_lose(0, 1)
+  study.set_can_lose(1, 2)
+  expect planned(study).0 == "Quiet Press by 1.0 dB" and planned(study).1 == dose
+}
+
 test "there's no plan for a study that can't be exported" {
   expect for_study(Study(Sheet.new())) fails NotReady { reason: "there are no jobs" }
 }
