@@ -46,13 +46,15 @@ spec fn is_least(grid: Sheet, cuts: [Level], station: Int) -> Bool {
   }
 }
 
-// Whether the station was measured above the limit, and a job that's still over works there.
+// Whether a job that's still over works at the station, and as that was measured, it's above the
+// limit or that job's whole shift there would be over.
 spec fn is_kept_whole(measured: Sheet, changed: Sheet, cuts: [Level], station: Int) -> Bool {
-  measured.stations.get(station)?.level is some(level)
-    and level > measured.criteria.limit
-    and any at, job in changed.jobs {
-      (job.minutes.get(station) else 0) > 0 and exposure_with(changed, at, cuts) > full_dose
-    }
+  measured.stations.get(station)?.level is some(level) and any at, job in changed.jobs {
+    (job.minutes.get(station) else 0) > 0
+      and exposure_with(changed, at, cuts) > full_dose
+      and (level > measured.criteria.limit
+        or job.shift * measured.criteria.intensity(level) > full_dose)
+  }
 }
 
 // Returns all that a plan may take off a station, where `changed` is `measured` with the changes.
@@ -96,6 +98,16 @@ pub fn choose(measured: Sheet, changed: Sheet) -> List<Level> {
 
   claim every station in 0..result.size {
     is_kept_whole(measured, changed, result, station) or is_least(changed, result, station)
+  }
+
+  // A job that's out of reach gets all the help that's allowed at those stations.
+  claim every station in 0..result.size {
+    every cut: Level {
+      if is_kept_whole(measured, changed, result, station)
+          and is_allowed(measured.stations[station], changed.stations[station], cut) {
+        cut <= result[station]
+      }
+    }
   }
 
   allowances = List.filled_by(changed.stations.size, station => {

@@ -7,10 +7,10 @@ import ./sound { Criteria, ExchangeRate }
 import ./study { Study }
 
 // These are few, so that ties and the edges of the rule come up often.
-const levels: [Level?] = [none, 4, 70, 84, 85, 85.1, 88, 88, 90.5, 91, 94, 97.3, 104]
+const levels: [Level?] = [none, 4, 70, 82, 84, 85, 85.1, 88, 88, 90.5, 91, 94, 97.3, 104]
 const limits: [Level?] = [none, none, none, 0, 0.1, 3, 6.5, 20, 160]
 const hand_cuts: [Level] = [0, 0, 0, 0.1, 3, 6, 12]
-const stints: [Minutes] = [0, 0, 5, 30, 60, 120, 160, 240]
+const stints: [Minutes] = [0, 0, 5, 30, 60, 120, 160, 240, 360]
 
 data Picks { stations: [[u8; 3]; 4], jobs: [[u8; 4]; 3], exchange_rate: ExchangeRate, swap: u8 }
 
@@ -82,9 +82,12 @@ fn all_that_is_left(study: Study) -> List<Int> {
 // Step 2.
 fn keeps_whole_cut(study: Study, station: Int) -> Bool {
   changed = study.outcome().sheet
-  (study.sheet.stations[station].level else 0) > 85
-    and jobs_over(changed, all_that_is_left(study))
-      .any(job => changed.jobs[job].minutes[station] > 0)
+  level = study.sheet.stations[station].level else return false
+  jobs_over(changed, all_that_is_left(study)).any(job => {
+    row = changed.jobs[job]
+    doublings = F64((level - 85).units) / F64(changed.criteria.exchange_rate.units)
+    row.minutes[station] > 0 and (level > 85 or F64(row.shift) * doublings.exp2() > 480.0)
+  })
 }
 
 fn plan_by_trial(study: Study) -> List<Change> {
@@ -130,4 +133,18 @@ test "a plan helps everyone that it could, and takes no more than it may or need
   }
 
   expect plan.for_study(found.study.value).cuts.is_empty()
+}
+
+test "the stations that a plan could have cut further never put a job over by themselves" (
+  picks: Picks,
+) {
+  study = study_of(picks)
+  found = plan.for_study(study)
+  (left, tenths) = (all_that_is_left(study), tenths_taken(study, found.cuts))
+  var spared = found.study.outcome().sheet
+  for station, cut in tenths {
+    if cut == left[station] { spared.set_level(station, none) }
+  }
+
+  for job in spared.jobs { expect dose.verdict(dose.of(spared, job)) is not :over }
 }
