@@ -43,7 +43,7 @@
 - The panel suggests changes for the sheet that's shown, so on the sheet as measured a station has all that it can lose left. The list that `b` opens is always for the sheet with its changes.
 - Changes apply in order, and each new one builds on the others. They're saved with the sheet. Cells can only be edited on the sheet as measured.
 - A change that stops fitting after an edit, or that a station's settings come to rule out, is left out, with a warning, and nothing is exported or planned until it fits or is dropped. Removing a job or a station drops the changes that name it.
-- A plan is for the sheet with my changes, whichever is shown. Its counts before the plan include them, and a job works where my swaps have put it. Only "measured above the limit" goes by the level before my changes, and a station that's just at the limit isn't above it.
+- A plan is for the sheet with my changes, whichever is shown. Its counts before the plan include them, and a job works where my swaps have put it. Only step 2's two tests of a station go by the level before my changes, and a station that's just at the limit isn't above it.
 - A plan counts a job as its row would show it, so one that's over by its measured tasks counts as over, and not as unmeasured.
 - Emptying a level or some minutes says what was there and that `u` undoes it, whether it's done by Delete, by `=`, or by typing a blank or 0 minutes. A cell that was already empty gets no message.
 - Undo goes back as far as the start of this run. A redo is saved, and can be undone. An answer that's refused or changes nothing isn't a step, so it leaves what there is to redo. Adding a station and typing its level are two steps.

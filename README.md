@@ -57,7 +57,7 @@ The line below the suggestions has both settings for the station that you're on.
 `p` works out which stations to quiet, and by how much, for the sheet with its changes. It only quiets measured stations, in steps of 0.1 dB, and judges each job by its measured tasks.
 
 1. Start with every station losing all that it has left, never going below 0 dB(A). The plan takes a blank as 10 dB, less what your changes already take.
-2. A job that's still over is out of reach. Each station where it works that was measured above the limit keeps its whole cut.
+2. A job that's still over is out of reach. Each station where it works keeps its whole cut, if it was measured above the limit, or if that job's whole shift there, at the measured level, would be over 100%. Exactly 100% doesn't count.
 3. Go through the other stations, quietest first, and drop each one's cut if no further job is then over.
 4. Go through those again, and make each cut the least that puts no further job over.
 

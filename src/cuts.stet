@@ -117,13 +117,24 @@ pub fn choose(measured: Sheet, changed: Sheet) -> List<Level> {
   prove are_allowed(measured, changed, allowances) and stays_audible(changed, allowances)
 
   var draft = Draft(changed, allowances)
-  others = loudest_first(changed).reversed().filter(station => {
-    not (is_above_limit(measured, station) and draft.has_job_over_at(changed, station))
-  })
+  quietest_first = loudest_first(changed).reversed()
+  others = quietest_first.filter(station => not draft.keeps_whole_cut(measured, changed, station))
+
+  // The others are just the stations that step 2 doesn't keep whole.
+  prove every station in others { not is_kept_whole(measured, changed, allowances, station) }
+  prove every station in 0..allowances.size { quietest_first.has(station) }
+  prove every station in quietest_first {
+    is_kept_whole(measured, changed, allowances, station) or others.has(station)
+  }
+
+  prove every station in 0..allowances.size {
+    is_kept_whole(measured, changed, allowances, station) or others.has(station)
+  }
 
   for station in others {
     invariant has_exposures(changed, draft.cuts, draft.exposures)
     invariant is_trimmed(changed, allowances, draft.cuts)
+    invariant only_differs_at(others, allowances, draft.cuts)
 
     if draft.can_make_do(changed, station, 0) { draft.set_cut(changed, station, 0) }
   }
@@ -131,6 +142,7 @@ pub fn choose(measured: Sheet, changed: Sheet) -> List<Level> {
   for done, station in others {
     invariant has_exposures(changed, draft.cuts, draft.exposures)
     invariant is_trimmed(changed, allowances, draft.cuts)
+    invariant only_differs_at(others, allowances, draft.cuts)
     invariant every at in 0..done { is_least(changed, draft.cuts, others[at]) }
 
     spec before = draft.cuts
@@ -150,15 +162,7 @@ pub fn choose(measured: Sheet, changed: Sheet) -> List<Level> {
     smaller_cuts_never_help(changed, allowances, other)
   }
 
-  prove every station in 0..allowances.size {
-    is_kept_whole(measured, changed, allowances, station) or others.has(station)
-  }
-
   draft.cuts
-}
-
-fn is_above_limit(grid: Sheet, station: Size) -> Bool {
-  grid.stations[station].level is some(level) and level > grid.criteria.limit
 }
 
 // Each station's cut so far, and each job's exposure from its measured tasks with those cuts.
@@ -196,9 +200,20 @@ fn add_up(job: Job, intensities: [Exposure]) -> Exposure {
   exposure
 }
 
-fn Draft.has_job_over_at(self, grid: Sheet, station: Size) -> Bool {
+// Step 2, which is asked while every station still has its whole cut.
+fn Draft.keeps_whole_cut(self, measured: Sheet, changed: Sheet, station: Size) -> Bool {
+  proved require has_exposures(changed, @cuts, @exposures)
+  proved require station < measured.stations.size == changed.stations.size
+  claim never panics
+  claim result == is_kept_whole(measured, changed, @cuts, station)
+
+  level = measured.stations[station].level else return false
+  is_above_limit = level > measured.criteria.limit
+  intensity = measured.criteria.intensity(level)
   for job, exposure in @exposures {
-    if exposure > full_dose and grid.jobs[job].minutes[station] > 0 { return true }
+    row = changed.jobs[job]
+    if exposure <= full_dose or row.minutes[station] == 0 { continue }
+    if is_above_limit or intensity * row.shift > full_dose { return true }
   }
 
   false

@@ -18,6 +18,10 @@ spec fn is_trimmed(grid: Sheet, cuts: [Level], smaller: [Level]) -> Bool {
     }
 }
 
+spec fn only_differs_at(stations: [Size], cuts: [Level], other: [Level]) -> Bool {
+  every at, cut in cuts { other.get(at) == cut or stations.has(at) }
+}
+
 // Whether this cut, in place of the station's, would put no further job over.
 spec fn makes_do(grid: Sheet, cuts: [Level], station: Int, cut: Level) -> Bool {
   0 <= station < cuts.size and every job in 0..grid.jobs.size {
