@@ -3,10 +3,12 @@ import ./advice { Suggestion }
 import ./change { Misfit, Swap, SwapMinutes }
 import ./comparison
 import ./cursor { Cell, Cursor }
+import ./dose
 import ./entry { Question }
 import ./export_file { Request, Result }
 import ./plan { Plan }
 import ./sheet { Minutes, Sheet }
+import ./sound
 import ./study { Study }
 
 pub type Mode =
@@ -172,8 +174,23 @@ pub fn App.edit_cell(edit self, first_key: Char?) {
   )
 }
 
+spec fn are_both_within(grid: Sheet, trade: Swap) -> Bool {
+  every at, job in grid.jobs {
+    if at == trade.job or at == trade.other_job {
+      job.minutes.sum() == job.shift
+        and dose.is_fully_measured(grid, job)
+        and dose.total_exposure(grid, job) <= sound.full_dose
+    }
+  }
+}
+
 // A refused answer stays on the screen, to be corrected.
 pub fn App.submit(edit self) {
+  // A swap always gets a message, which is only good news if both of its jobs are within the limit.
+  claim if (old @mode) is :asking(:swap(trade)) and @study != old @study {
+    @notice is some(told) and (told is :news(_)) == are_both_within(@study.outcome().sheet, trade)
+  }
+
   :asking(question) = @mode else panic("only a question has an answer to submit")
   var edited = @study
   question.answer(edit edited, @typed) catch refusal { return @warn(refusal.message) }

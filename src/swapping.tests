@@ -1,5 +1,5 @@
 // Swaps tasks by hand, and checks what she's told.
-import ./driver { Driver, down, line_of, right }
+import ./driver { Driver, delete, down, escape, home, line_of, page_up, right }
 import ./samples { example, sheet_of }
 import ./sheet { Name }
 import ./study { Study }
@@ -31,4 +31,43 @@ test "a swap onto an unmeasured task says so, and isn't green" {
   var user = Driver(example())
   screen = user.press("{down}{down}{right}{right}w{down}{right}\r120\r")
   expect screen.contains(message) and user.words_in(:green, message) == ""
+}
+
+// Returns the keys that go to a job's minutes at a station, from any row of the example.
+fn to_cell(job: Int, station: Int) -> Text {
+  home + page_up + down.repeat(job) + right.repeat(2 + station)
+}
+
+// Returns the verdict and the dose with the changes, as the job's row has them.
+fn in_row(screen: Str, name: Str) -> (Text, Text) {
+  results = line_of(screen, name).cut_text("│ ").1 else panic("{name} has no row in\n{screen}")
+  words = results.words().list()
+  (words[2], words[1])
+}
+
+fn check_message(edit user: Driver, name: Str, other_name: Str) {
+  screen = user.press("")
+  ((verdict, dose), (other_verdict, other_dose)) =
+    (in_row(screen, name), in_row(screen, other_name))
+  message = "{name} is {verdict} at {dose}, and {other_name} is {other_verdict} at {other_dose}."
+  expect screen.contains(message)
+  expect user.words_in(:green, message).contains(message)
+    == (verdict == "within" and other_verdict == "within")
+}
+
+test "whenever a swap is made or comes back, both jobs are told of as their rows show them" {
+  set_time_limit(120s)
+  jobs = example().sheet.jobs
+  (job, other_job) = (each(0..5), each(0..5))
+  (station, other_station) = each((0, 2), (2, 1), (2, 3), (4, 2))
+  can_swap = jobs[job].minutes[station] > 0 and jobs[other_job].minutes[other_station] > 0
+  if job == other_job or not can_swap { return }
+
+  // The swap comes after a quieting, which its message has to allow for.
+  var user = Driver(example(), (200, 24))
+  _ = user.press("m5\r{to_cell(job, station)}w{to_cell(other_job, other_station)}\r")
+  for keys in [Text("\r"), "ur", to_cell(0, 0) + "m1\rc{down}{delete}{escape}u"] {
+    _ = user.press(keys)
+    check_message(edit user, jobs[job].name, jobs[other_job].name)
+  }
 }
