@@ -19,6 +19,7 @@
 13. The screen and the export give the same levels, and `v` changes nothing in my sheet.
 14. Keys pressed in the list of changes never alter a measurement.
 15. Undoing some steps and then redoing as many gives back just the sheet, settings and changes that I had.
+16. A swap by hand never puts a job over the limit without telling me.
 
 ## Other rules
 - A new sheet starts at 85 dB(A) and 3 dB, a new job has a 480-minute shift, and suggestions quiet a station by 5 dB. A new station, or one in an old file, isn't kept, and the most it can lose is blank.
@@ -38,7 +39,7 @@
 - `x` opens holding what I set, even if my changes have used some of it. Enter alone keeps it, and emptying it sets it to blank.
 - A kept station can still be quieted, and its minutes can still be edited.
 - Both settings of the station that I'm on are shown, and never cost a station in view. They can be set for an unmeasured station, and while the changes are shown. They're saved, can be undone, and aren't exported.
-- A swap trades equal minutes. One made by hand may put a job over the limit or onto an unmeasured task, and its row then says so.
+- A swap trades equal minutes. One made by hand may put a job over the limit or onto an unmeasured task. Its message stays in percent after `v`, and is red unless both jobs are within. It's given again when `r` redoes any swap, or `u` takes back dropping one.
 - A suggested swap is between measured stations, with a colleague who is within the limit and has a lower dose. It's as long as best evens out their two doses, short of taking the colleague over. Each colleague's best swap is listed.
 - The panel suggests changes for the sheet that's shown, so on the sheet as measured a station has all that it can lose left. The list that `b` opens is always for the sheet with its changes.
 - Changes apply in order, and each new one builds on the others. They're saved with the sheet. Cells can only be edited on the sheet as measured.

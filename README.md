@@ -42,7 +42,7 @@ A name that's too long for its column has a `…` for each part that's left out,
 | `x` | Set the most dB that this station can lose, over all changes together. It opens holding the present value. Blank is unknown, and holds nothing back except in a plan |
 | `k` | Mark or unmark this station as kept, so that no swap gives or takes minutes there |
 | `b`, `d` | List the job's best changes, or set how many dB they quiet a station by |
-| `m`, `w` | Try quieting this station, or swapping this task for another job's |
+| `m`, `w` | Try quieting this station, or swapping this task for another job's. After a swap, a message gives both jobs' new verdicts and doses, and is green only if both are within |
 | `p` | Plan the quieting for the whole factory |
 | `c` | List the changes being tried, and drop any. The list stays open until Esc, even when none is left |
 | Tab | Switch between the sheet as measured and with the changes |

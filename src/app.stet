@@ -10,6 +10,7 @@ import ./plan { Plan }
 import ./sheet { Minutes, Sheet }
 import ./sound
 import ./study { Study }
+import ./summary
 
 pub type Mode =
   | browsing
@@ -137,23 +138,51 @@ pub fn App.undo(edit self) {
   claim has_moved(old self, self, if old @past.is_empty() { 0 } else { -1 })
 
   step = @past.pop() else return @warn("There's nothing to undo.")
-  @undone.push(@cross(step))
-  @notice = :news("Undid {step.words}. Press r to redo.")
+  @undone.push(@cross(step, "Undid {step.words}. Press r to redo."))
 }
 
 pub fn App.redo(edit self) {
   claim has_moved(old self, self, if old @undone.is_empty() { 0 } else { 1 })
 
   step = @undone.pop() else return @warn("There's nothing to redo.")
-  @past.push(@cross(step))
-  @notice = :news("Redid {step.words}. {undo_hint}")
+  @past.push(@cross(step, "Redid {step.words}. {undo_hint}"))
 }
 
 // Goes to the study on the other side of a step, and returns the step that leads back.
-fn App.cross(edit self, step: Frozen<Step>) -> Frozen<Step> {
+fn App.cross(edit self, step: Frozen<Step>, message: Str) -> Frozen<Step> {
   back = Step { words: step.words, study: replace(edit @study, step.study) }
   @move(0, 0)
+  @notice = if @study.swap_added_to(back.study) is some(trade) {
+    swap_notice("{message} ", @study.outcome().sheet, trade)
+  } else {
+    :news(message)
+  }
+
   Frozen.of(back)
+}
+
+spec fn are_both_within(grid: Sheet, trade: Swap) -> Bool {
+  every at, job in grid.jobs {
+    if at == trade.job or at == trade.other_job {
+      job.minutes.sum() == job.shift
+        and dose.is_fully_measured(grid, job)
+        and dose.total_exposure(grid, job) <= sound.full_dose
+    }
+  }
+}
+
+// Either job's row may be out of view. The doses are in percent, whatever the grid shows.
+fn swap_notice(preface: Str, grid: Sheet, trade: Swap) -> Notice {
+  claim (result is :news(_)) == are_both_within(grid, trade)
+
+  (job, other_job) = (grid.jobs[trade.job], grid.jobs[trade.other_job])
+  (first, second) = (summary.of(grid, job), summary.of(grid, other_job))
+  message = "{preface}{first.sentence(job.name)}, and {second.sentence(other_job.name)}."
+  if first.verdict is :within and second.verdict is :within {
+    :news(message)
+  } else {
+    :warning(message)
+  }
 }
 
 pub fn App.ask(edit self, question: Question, take typed: Text = "") {
@@ -172,16 +201,6 @@ pub fn App.edit_cell(edit self, first_key: Char?) {
     :cell(cell),
     if first_key is some(key) { "{key}" } else { entry.cell_text(@study.sheet, cell) },
   )
-}
-
-spec fn are_both_within(grid: Sheet, trade: Swap) -> Bool {
-  every at, job in grid.jobs {
-    if at == trade.job or at == trade.other_job {
-      job.minutes.sum() == job.shift
-        and dose.is_fully_measured(grid, job)
-        and dose.total_exposure(grid, job) <= sound.full_dose
-    }
-  }
 }
 
 // A refused answer stays on the screen, to be corrected.
@@ -208,7 +227,11 @@ pub fn App.submit(edit self) {
       @cursor = Cursor.at_level(@study.sheet.stations.size - 1)
       @edit_cell(none)
     }
-    :quiet(_) | :swap(_) => @wants_changes_shown = true
+    :quiet(_) => @wants_changes_shown = true
+    :swap(trade) => {
+      @wants_changes_shown = true
+      @notice = swap_notice("", @study.outcome().sheet, trade)
+    }
     :cell(_) | :limit | :exchange_rate | :suggested_cut | :can_lose(_) => {}
   }
 }

@@ -56,6 +56,10 @@ pub fn of(grid: Sheet, job: Job) -> Summary {
   Summary { verdict, status, dose: percent(known.exposure, known.has_unmeasured_task), largest }
 }
 
+pub fn Summary.sentence(self, name: Str) -> Text {
+  if @verdict is :unbalanced { "{name} is {@status}" } else { "{name} is {@status} at {@dose}" }
+}
+
 fn gap_text(minutes_left: Int) -> Text {
   if minutes_left > 0 { "{minutes_left} min short" } else { "{-minutes_left} min extra" }
 }

@@ -33,6 +33,29 @@ test "a swap onto an unmeasured task says so, and isn't green" {
   expect screen.contains(message) and user.words_in(:green, message) == ""
 }
 
+test "the message stays in percent while the grid has daily levels" {
+  var user = Driver(packing_hall())
+  expect user.press("vw{down.repeat(19)}{right}\r\r").contains("Packer 1 is OVER at 214.9%")
+}
+
+test "a swap that comes back to a job that doesn't add up gives that job no dose" {
+  var user = Driver(packing_hall(), (160, 24))
+  screen = user.press("w{down.repeat(19)}{right}\r\r\t100\rc{delete}{escape}u")
+  expect screen.contains("Packer 1 is within at 19.9%, and Operator is 20 min short.")
+}
+
+test "the message is whole with long names, and in a small window" {
+  (name, size) = each(
+    ("Packer " + "on the night shift ".repeat(10) + "1", (80, 24)),
+    (Text("Packer 1"), (40, 12)),
+  )
+  var hall = packing_hall()
+  hall.rename_job(0, Name(name))
+  var user = Driver(hall, size)
+  screen = user.press("w{down.repeat(19)}{right}\r\r").words().list().join(" ")
+  expect screen.contains("{name} is OVER at 214.9%, and Operator is within at 19.9%.")
+}
+
 // Returns the keys that go to a job's minutes at a station, from any row of the example.
 fn to_cell(job: Int, station: Int) -> Text {
   home + page_up + down.repeat(job) + right.repeat(2 + station)
