@@ -1,7 +1,7 @@
 import ./change { Quieting }
 import ./samples { factory, improved_factory, sheet_of }
 import ./sheet { Name }
-import ./sound { Criteria }
+import ./sound { Criteria, Level }
 
 test "the comparison has the results, and all that they were worked out from" {
   expected = """
@@ -90,6 +90,35 @@ test "wherever a name is exported, it's marked if a spreadsheet would change it"
 
   cells = csv.rows(to_csv(study), ',').flat_map(row => row)
   expect cells.has("'{odd}") and not cells.has(odd)
+}
+
+test "names like SEP1 and 6 AM aren't turned into a date or a time" {
+  stations: List<(Str, Level?)> = [
+    ("SEP1", 94),
+    ("DEC2", 80),
+    ("3-1", 70),
+    ("jan-2", 60),
+    ("Line 2", 60),
+    ("Marker 1", 60),
+    ("May", 60),
+  ]
+  rows = csv.rows(to_csv(Study(sheet_of(stations, [("6 AM", [120, 300, 60])]))), ',')
+  lines = rows.map(row => row.join(",")).filter(line => not line.is_empty())
+  expect lines[1] == "'6 AM,480,220.1%,OVER,'SEP1,220.1%,OVER,'SEP1,88.5,88.5"
+  expect lines[6..] == [
+    "Station,dB(A) before,dB(A) after",
+    "'SEP1,94.0,94.0",
+    "'DEC2,80.0,80.0",
+    "'3-1,70.0,70.0",
+    "'jan-2,60.0,60.0",
+    "Line 2,60.0,60.0",
+    "Marker 1,60.0,60.0",
+    "May,60.0,60.0",
+    "Job,Station,Minutes before,Minutes after",
+    "'6 AM,'SEP1,120,120",
+    "'6 AM,'DEC2,300,300",
+    "'6 AM,'3-1,60,60",
+  ]
 }
 
 test "a tie that quieting makes is exported with the first station" {

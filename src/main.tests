@@ -153,6 +153,17 @@ test "the export has the daily levels, whichever is on the screen" {
     == "Operator,480,234.2%,OVER,Press,97.2%,within,Press,88.7,84.9"
 }
 
+test "a name like a date is marked in the export, and not on the screen or in the sheet's file" {
+  run_as_written()
+  Stdin.after(1s, "sSEP1\r94\rj6 AM\r=e\r")
+  Stdin.after(2s, "q")
+  expect main() == 0 and Fs.files["comparison.csv"].contains("'6 AM")
+  expect saved_stations() == ["SEP1"] and saved_study().sheet.jobs[0].name == "6 AM"
+  expect Stdout.out.contains("SEP1")
+    and not Stdout.out.contains("'SEP1")
+    and not Stdout.out.contains("'6 AM")
+}
+
 test "a name that ends in .CSV is kept as it is" {
   run_on_factory("ePLAN.CSV\r")
   expect Fs.files.has("PLAN.CSV")
