@@ -121,6 +121,45 @@ test "names like SEP1 and 6 AM aren't turned into a date or a time" {
   ]
 }
 
+// Gives the name to the operator and to the press, and returns every cell that names either.
+fn exported_as(name: Str) -> List<Text> {
+  var study = improved_factory()
+  study.rename_job(0, Name(name))
+  study.rename_station(0, Name(name))
+  cells = csv.rows(to_csv(study), ',').flat_map(row => row)
+  cells.filter(cell => cell.trim_chars("'") == name)
+}
+
+// The job is in 4 cells, and the station in 4.
+fn everywhere(cell: Str) -> List<Text> { List.filled(8, Text(cell)) }
+
+const date_words = "AM PM Sept Jan Feb Mar Apr May Jun Jul Aug Sep Oct Nov Dec January February "
+  + "March April June July August September October November December"
+
+test "each word of a date, in any case, is marked wherever it's exported with a number" {
+  listed = each(date_words.words().list())
+  word: Text = each(Text(listed), listed.lower_ascii(), listed.upper_ascii())
+  for name in [
+    "{word}1",
+    "12 {word}",
+    "3-{word}-27",
+    "{word} 1, 6:30 pM",
+    "={word}1",
+    "-1 {word}",
+  ] {
+    expect exported_as(name) == everywhere("'{name}")
+  }
+
+  for name in ["{word}", "{word} pm", "{word}s 1", "1 x{word}", "{word}é 1", "{word} 1 北"] {
+    expect exported_as(name) == everywhere(name)
+  }
+}
+
+test "a name that's only near to a date is exported as it is" {
+  name = each("Line 2", "#N/A", "Ma 1", "Marc 1", "Septe 1", "JanFeb 1", "6 A.M.", "Jan 1st", "12")
+  expect exported_as(name) == everywhere(name)
+}
+
 test "a tie that quieting makes is exported with the first station" {
   joinery = sheet_of([("Saw", 94), ("Lathe", 86), ("Office", 60)], [("Joiner", [80, 160, 240])])
   var study = Study(joinery)
