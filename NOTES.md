@@ -50,5 +50,5 @@
 - Undo goes back as far as the start of this run. A redo is saved, and can be undone. An answer that's refused or changes nothing isn't a step, so it leaves what there is to redo. Adding a station and typing its level are two steps.
 - If the sheet can't be saved, or another program has changed its file, the screen says so within a few seconds, and quitting prints the sheet, as one line of JSON, and exits with 1, edit or no edit. There's no recovery file. A file that's been removed is written again by the next edit, and until then counts as changed. A file that isn't a valid sheet is refused and left alone.
 - A sheet that's a link leading out of the current folder is refused. The file itself has to be named.
-- In an export, a name that a spreadsheet would run or change, such as =A1, 3-1 or 007, has a ' before it. A level below 0 doesn't, but each cell of its row is in quotes, which a spreadsheet reads the same.
+- In an export, a level below 0 has no ' before it, but each cell of its row is in quotes, which a spreadsheet reads the same.
 - An export's name gets .csv if it lacks that. It replaces a file only after a y, and never takes the name of the sheet's own, even while that's missing.

@@ -31,6 +31,8 @@ A job's daily level is the steady level that would give the same dose in eight h
 
 A name that's too long for its column has a `…` for each part that's left out, and keeps what tells it from the others, as in `Pun…north` and `Pun…south`. If that can't be done in the room there is, it ends in its place on the sheet, so `Press…[3]` is the third job or station. Should that read as another name, the number goes up by the count of jobs or stations until it doesn't. Saved and exported names are whole.
 
+In an export, a name has a `'` before it if a spreadsheet would run it or change it as a number, such as `=A1`, `3-1` or `007`. So does a name like `SEP1` or `6 AM`, which has both digits (0 to 9) and letters, and in which every run of letters, whatever its case, is AM, PM, Sept, or an English month, whole or as its first three letters. That's the limit of what's recognized. Other names, such as `Line 2`, `1 Mai` and `#N/A`, are written as they are, whatever a spreadsheet makes of them.
+
 | Key | What it does |
 |-|-|
 | Arrows, Home, End, Page Up, Page Down | Move |

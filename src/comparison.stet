@@ -1,5 +1,7 @@
 // The before and after comparison, as CSV for a spreadsheet.
 import csv
+import time
+import unicode
 import ./sheet { Sheet }
 import ./study { Study }
 import ./summary { Summary }
@@ -48,12 +50,29 @@ pub fn to_csv(study: Study) -> Text {
 
 // A name such as 3-1 or 007 gets a mark, or a spreadsheet would turn it into a date or a number.
 fn write_table(rows: [List<Text>], name_columns: [Int]) -> Text {
-  var formats = List.filled(rows[0].size, csv.ColumnFormat.general)
-  for column in name_columns { formats[column] = :words }
+  var writer = csv.Writer.for_people(',')
+  for row in rows {
+    var formats = List.filled(row.size, csv.ColumnFormat.general)
+    for column in name_columns { formats[column] = name_format(row[column]) }
+    writer.write_row_with_nulls(row, nulls: [], kinds: formats)
+  }
 
-  var writer = csv.Writer.for_people(',', formats)
-  for row in rows { writer.write_row(row) }
   writer.take_text()
+}
+
+// The writer doesn't know SEP1 or 6 AM for what they are, but it marks any code that has a digit.
+// Leaving the mark to it means that a name such as -1 May doesn't get two.
+fn name_format(name: Str) -> csv.ColumnFormat {
+  parts = unicode.split_where(name, char => not unicode.is_letter(char))
+  runs = parts.filter(part => not part.is_empty())
+  if not runs.is_empty() and runs.all(run => is_date_word(run)) { :codes } else { :words }
+}
+
+fn is_date_word(word: Str) -> Bool {
+  ["AM", "PM", "Sept"].any(known => word.equals_no_case_ascii(known))
+    or time.month_names.any(
+      month => word.equals_no_case_ascii(month) or word.equals_no_case_ascii(month[..3])
+    )
 }
 
 fn dose_rows(before: Sheet, after: Sheet) -> List<List<Text>> {
