@@ -1,7 +1,7 @@
 # Notes
 
 ## Open questions
-- Should a daily level be rounded up, or to the nearest 0.1 dB? The ticket's cases fit both. It's rounded up, like a dose, since otherwise a job at 101% would read as 85.0 beside a limit of 85.0, against rule 4. So 88.01 reads as 88.1, where a calculator gives 88.0.
+- Does rule 16 reach past the swap itself? I'm told when I make a swap, redo it or take back dropping it. I'm not told again when another step changes what it does, such as dropping an earlier quieting, unmarking a kept station so that it fits again, or undoing the removal of one of its jobs. Like any edit of a level, those can put a job over while its row is out of view.
 
 ## Rules that must always hold
 1. A job's dose is the sum of what each station adds by its time and its loudness together. Decibels are never averaged.
@@ -28,6 +28,7 @@
 - All sound counts, with no threshold.
 - A job whose minutes don't add up is kept and saved. It has no dose, it can't swap tasks, and nothing is exported or planned until it's mended.
 - Every dose is rounded up, even one with a `≥`, so measured tasks of 62.51% read as ≥62.6%.
+- A daily level is rounded up too, so 88.01 reads as 88.1.
 - A daily level has its dose's color, and its `≥` if a task is unmeasured, in the export too. A job with no measured task has a dose of nothing, and so no level.
 - `v` also works on an empty sheet, and while I'm choosing a task to swap.
 - No two jobs, and no two stations, share a name, whatever its case. Invisible characters count in a name, and names that differ only by those needn't look different.
@@ -45,7 +46,7 @@
 - Changes apply in order, and each new one builds on the others. They're saved with the sheet. Cells can only be edited on the sheet as measured.
 - A change that stops fitting after an edit, or that a station's settings come to rule out, is left out, with a warning, and nothing is exported or planned until it fits or is dropped. Removing a job or a station drops the changes that name it.
 - A plan is for the sheet with my changes, whichever is shown. Its counts before the plan include them, and a job works where my swaps have put it. Only step 2's two tests of a station go by the level before my changes, and a station that's just at the limit isn't above it.
-- A plan counts a job as its row would show it, so one that's over by its measured tasks counts as over, and not as unmeasured.
+- A plan counts a job as its row would show it, so one that's over by its measured tasks counts as over, and not as unmeasured. It leaves no margin for an unmeasured task, since it names that job.
 - Emptying a level or some minutes says what was there and that `u` undoes it, whether it's done by Delete, by `=`, or by typing a blank or 0 minutes. A cell that was already empty gets no message.
 - Undo goes back as far as the start of this run. A redo is saved, and can be undone. An answer that's refused or changes nothing isn't a step, so it leaves what there is to redo. Adding a station and typing its level are two steps.
 - If the sheet can't be saved, or another program has changed its file, the screen says so within a few seconds, and quitting prints the sheet, as one line of JSON, and exits with 1, edit or no edit. There's no recovery file. A file that's been removed is written again by the next edit, and until then counts as changed. A file that isn't a valid sheet is refused and left alone.

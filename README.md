@@ -5,7 +5,7 @@ A full-screen terminal grid of jobs against noisy stations. It adds up each shif
     cp examples/factory.json tmp/factory.json
     tmp/main tmp/factory.json
 
-Name a file that isn't there to start an empty sheet. Edits are saved as you make them.
+Name a file that isn't there to start an empty sheet. Edits are saved as you make them. A sheet that's reached through a link to a folder elsewhere is refused, with "access is denied", so name the real folder.
 
      Noise dose sheet, as measured             8 h at 85.0 dB(A), halved per 3.0 dB
      Job      Shift Press Grinder Packing Boiler Canteen │   Dose Limit      Largest
@@ -90,6 +90,12 @@ The proofs are about the answers that the program works out. They don't show tha
 - Adding or dropping a change leaves the measurements alone. No change alters a shift, a job's total minutes or the total minutes worked at a station, or gives an unmeasured station a level.
 - However many changes there are, no station loses more than was set for it, and nobody's minutes at a kept station change.
 - A change never names a job or a station that isn't there. Removing one drops just the changes that name it, and after a removal or an addition the others name what they did. That the minutes stay under the right stations after a removal is only tested.
+- Dropping a change from the list drops just the selected one, and doesn't close the list. That no other key there alters a measurement is only tested, under random keys.
+- A swap by hand always gets a message, which counts as good news just when both of its jobs are then within the limit. Its words, its color, and giving it again after `u` or `r` are only tested.
+
+**Undo and redo**
+- Each moves one step along the same series of sheets, settings and changes, unless it's at the end. So undoing some steps and then redoing as many gives back just what you had.
+- Recording a new step keeps those before it, and leaves nothing to redo. That every edit is recorded, that other keys leave the series alone, and the words for a step are only tested.
 
 **Suggestions**
 - Each one can be made to the sheet that it's for, and takes just its saving off the job's dose. It gives nobody an unmeasured task, and gives a colleague more noise only if they're then within the limit. The percentage that's shown beside it is only tested.
@@ -100,7 +106,7 @@ The proofs are about the answers that the program works out. They don't show tha
 **The plan**
 - Its cuts are at measured stations, leave them at 0 dB(A) or more, and with your changes take no more than a station can lose, or than 10 dB for a blank.
 - It leaves no job's measured tasks over the limit if any such cuts would bring them to 100% or less.
-- Any cut that was 0.1 dB smaller would put another job over, except at the stations that step 2 keeps whole. That those do keep their whole cut is only tested, so nothing is proved about how much a plan helps a job that's out of reach.
+- Any cut that was 0.1 dB smaller would put another job over, except at the stations that step 2 keeps whole. Those lose all that a plan may take from them.
 - It's refused just when a comparison would be.
 - Accepting it adds its cuts after your changes, quiets each station by just its cut, and leaves the measurements alone. The dose and verdict that it gives each job, before and after, are those of the sheet without the cuts and with them.
 - Many plans can meet all of that. That it's the one which the four steps give is only tested, against following them by trial on small sheets. So are its counts of jobs, and the order of its cuts.
@@ -111,7 +117,7 @@ The proofs are about the answers that the program works out. They don't show tha
 - It never writes to a file that it has recognized as the sheet's own, and never replaces another without permission. Recognizing the sheet's file, and that only a `y` gives permission, are only tested.
 
 ## What's only tested
-- The screen, its colors and the keys. Under random keys, every dose or daily level that's drawn is compared with the handbook's formula, the levels with the export's too, and undo has to get back to the start. At every width, a dose or a level is whole or left out, and a name in the grid that's cut is marked.
+- The screen, its colors and the keys. Under random keys, every dose or daily level that's drawn is compared with the handbook's formula, the levels with the export's too, and undo has to get back to the start. At every width, a dose or a level is whole or left out, and a name in the grid that's cut is marked. However a level or some minutes are emptied, the screen has to say what was there.
 - That no two jobs or stations are drawn alike. That's tried on generated names that differ in one part, at 80 columns or more, as measured and with changes.
 - Saving, including full disks, power cuts, a kill, a lost terminal, two copies editing one file, and another program overwriting or removing it. Under random edits and mishaps, the screen has to say NOT SAVED just when the file lacks the sheet.
 - That a plan for 1,000 jobs and 100 stations takes under two seconds.
