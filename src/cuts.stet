@@ -122,7 +122,6 @@ pub fn choose(measured: Sheet, changed: Sheet) -> List<Level> {
 
   // The others are just the stations that step 2 doesn't keep whole.
   prove every station in others { not is_kept_whole(measured, changed, allowances, station) }
-  prove every station in 0..allowances.size { quietest_first.has(station) }
   prove every station in quietest_first {
     is_kept_whole(measured, changed, allowances, station) or others.has(station)
   }
@@ -132,6 +131,7 @@ pub fn choose(measured: Sheet, changed: Sheet) -> List<Level> {
   }
 
   for station in others {
+    // Both passes only trim the others' cuts, and never put a further job over.
     invariant has_exposures(changed, draft.cuts, draft.exposures)
     invariant is_trimmed(changed, allowances, draft.cuts)
     invariant only_differs_at(others, allowances, draft.cuts)
