@@ -1,8 +1,5 @@
 # Notes
 
-## Open questions
-- Does rule 16 reach past the swap itself? I'm told when I make a swap, redo it or take back dropping it. I'm not told again when another step changes what it does, such as dropping an earlier quieting, unmarking a kept station so that it fits again, or undoing the removal of one of its jobs. Like any edit of a level, those can put a job over while its row is out of view.
-
 ## Rules that must always hold
 1. A job's dose is the sum of what each station adds by its time and its loudness together. Decibels are never averaged.
 2. A job gets a dose only when its minutes add up exactly to its shift.
@@ -19,7 +16,7 @@
 13. The screen and the export give the same levels, and `v` changes nothing in my sheet.
 14. Keys pressed in the list of changes never alter a measurement.
 15. Undoing some steps and then redoing as many gives back just the sheet, settings and changes that I had.
-16. A swap by hand never puts a job over the limit without telling me.
+16. A swap by hand never puts a job over the limit without telling me, when I make it, redo it or take back dropping it.
 
 ## Other rules
 - A new sheet starts at 85 dB(A) and 3 dB, a new job has a 480-minute shift, and suggestions quiet a station by 5 dB. A new station, or one in an old file, isn't kept, and the most it can lose is blank.

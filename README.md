@@ -55,6 +55,8 @@ In an export, a name has a `'` before it if a spreadsheet would run it or change
 
 The line below the suggestions has both settings for the station that you're on.
 
+You're told of a swap when you make it, redo it or take back dropping it. A later step that alters its effect, such as dropping an earlier quieting, is like any other edit, and gets no further message. It can put a job over while that job's row is out of view, so press `p`, which counts the jobs that are over.
+
 ## The plan
 `p` works out which stations to quiet, and by how much, for the sheet with its changes. It only quiets measured stations, in steps of 0.1 dB, and judges each job by its measured tasks.
 
