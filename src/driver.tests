@@ -12,10 +12,13 @@ pub const left = "\x1b[D"
 pub const home = "\x1b[H"
 pub const end = "\x1b[F"
 pub const page_up = "\x1b[5~"
+pub const page_down = "\x1b[6~"
 pub const delete = "\x1b[3~"
 pub const backspace = "\x7f"
 pub const escape = "\x1b"
-pub const clear = "\x15"  // Ctrl-U empties an answer.
+pub const clear = "\x15"      // Ctrl-U empties an answer.
+pub const line_end = "\x05"   // Ctrl-E goes to the end of an answer.
+pub const interrupt = "\x03"  // Ctrl-C
 
 pub type Driver { pub state: App, pub session: ui.Session }
 

@@ -5,7 +5,7 @@ import system { FakeDisk, FakeEnv, FakeLog, FakeStdin, FakeStdout }
 import tasks
 import unix { FakeTerminal }
 import ./comparison
-import ./driver { backspace, delete, escape, home, left, up }
+import ./driver { backspace, clear, delete, escape, home, interrupt, left, line_end, up }
 import ./samples { example, improved_factory }
 import ./sheet { Sheet }
 import ./study { Study }
@@ -29,7 +29,7 @@ test "q quits, and the terminal is put back" {
 
 test "Ctrl-C isn't a success" {
   run_as_written()
-  Stdin.after(1s, "\x03")
+  Stdin.after(1s, interrupt)
   expect main() == 130
 }
 
@@ -59,7 +59,7 @@ fn saved_stations() -> List<Text> {
 test "the last edit is saved however the program ends, and is there the next time" {
   run_as_written()
   Stdin.after(1s, "sPress\r94\r")
-  match each("q", "\x03", "signal") {
+  match each("q", interrupt, "signal") {
     "signal" => Signals.after(1010ms, :hup)
     key => Stdin.after(1010ms, key)
   }
@@ -134,7 +134,7 @@ fn run_on_factory(keys: Str) {
   run_as_written()
   Fs.files["factory.json"] = improved_factory().to_json().into_bytes()
   Stdin.after(1s, keys)
-  Stdin.after(2s, "\x03")
+  Stdin.after(2s, interrupt)
   _ = main()
 }
 
@@ -201,7 +201,7 @@ fn saved_study() -> Study { Study.from_json(Fs.files["factory.json"]) }
 const alt = escape
 
 test "Alt-Backspace in a job's name doesn't remove the job" {
-  run_on_factory("{home}\r{alt}\x7f")
+  run_on_factory("{home}\r{alt}{backspace}")
   expect saved_study() == improved_factory()
 }
 
@@ -211,7 +211,7 @@ test "no key that's pressed with Alt closes a question or runs a command" {
   if key is '[' | 'O' { return }
 
   // The question is still open if what's typed after clearing it becomes the job's name.
-  run_on_factory("{home}\r{alt}{key}\x05\x15Welder\r")
+  run_on_factory("{home}\r{alt}{key}{line_end}{clear}Welder\r")
   var expected = improved_factory()
   expected.rename_job(0, "Welder")
   expect saved_study() == expected

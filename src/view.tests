@@ -1,6 +1,6 @@
 import ./change { Quieting }
 import ./driver {
-  Driver, backspace, clear, delete, down, end, escape, home, left, line_of, right, up,
+  Driver, backspace, clear, delete, down, end, escape, home, left, line_of, page_down, right, up,
 }
 import ./samples { example, factory, improved_factory, sheet_of }
 import ./sheet { Minutes, Name, Sheet }
@@ -41,7 +41,7 @@ fn large_sheet() -> Sheet {
 
 test "a large sheet scrolls, with the names and the results in view" {
   var user = Driver(Study(large_sheet()))
-  screen = user.press(end + "\x1b[6~".repeat(5))
+  screen = user.press(end + page_down.repeat(5))
   expect user.highlighted() == "480" and line_of(screen, "J50").ends_with("│ 100.0% within S30")
   expect screen.contains("–50 of 50") and screen.contains("–30 of 30")
 }
@@ -70,7 +70,7 @@ test "Before and After are under their own headings, and in their own row after 
   var study = Study(large_sheet())
   study.try_change(:quiet(Quieting { station: 29, cut: 3 }))
   var user = Driver(study)
-  screen = user.press("\t" + "\x1b[6~".repeat(5))
+  screen = user.press("\t" + page_down.repeat(5))
   expect line_of(screen, "Job").contains("│ Before After Limit")
   expect line_of(screen, "J50").ends_with("│ 100.0% 50.0% within S30")
 }
@@ -97,7 +97,7 @@ test "a refused answer can be corrected or abandoned" {
   var user = Driver(Study(factory()))
   screen = user.press("2000\r")
   expect screen.contains("from 0 to 1440") and screen.contains("minutes at Press: 2000")
-  expect line_of(user.press("\x7f\r"), "Operator").ends_with("110 min extra")
+  expect line_of(user.press(backspace + "\r"), "Operator").ends_with("110 min extra")
 
   _ = user.press("5" + escape)
   expect user.state.study.sheet.jobs[0].minutes == [200, 120, 270, 0]
@@ -347,7 +347,7 @@ test "at any width, each word in the grid is whole or marked as cut" {
   var study = Study(large_sheet())
   study.rename_station(29, each("S30", "S3000000000000000000"))
   study.try_change(:quiet(Quieting { station: 29, cut: 3 }))
-  keys = "\x1b[6~".repeat(5) + each("", "\t")
+  keys = page_down.repeat(5) + each("", "\t")
   var wide = Driver(study, (400, 24)), user = Driver(study, (each(0..100), 24))
   whole = Set.of((wide.press(keys) + " stations 30 The window is too small.").words().list())
 
@@ -364,7 +364,8 @@ test "what's typed can be seen, whatever the question, in any window that shows 
   var study = Study(factory())
   study.rename_job(0, "Hydraulic press operator on the night shift, at weekends")
   var user = Driver(study, (each(30..90), 24))
-  keys = each("\r\x15", left + "\r\x15", up + "\r\x15", "s", "j", "l", "h", "d", "x", "m", "e")
+  retype = "\r" + clear
+  keys = each(retype, left + retype, up + retype, "s", "j", "l", "h", "d", "x", "m", "e")
   expect user.press("{keys}123.4").contains("123.4")
 }
 
@@ -408,7 +409,7 @@ test "x opens holding the present value, which Enter keeps and emptying sets to 
   expect line_of(user.press("x"), "Most dB").ends_with("in all: unknown")
   expect line_of(user.press("3\rx"), "Most dB").ends_with("in all: 3.0")
   expect user.press("\r").contains("Can lose: 3.0 dB")
-  expect user.press("x\x7f\x7f\x7f\r").contains("Can lose: unknown")
+  expect user.press("x{backspace.repeat(3)}\r").contains("Can lose: unknown")
 
   // Keeping it wasn't an edit.
   _ = user.press("uu")
@@ -530,7 +531,7 @@ test "a level is in its own row after a scroll" {
   var study = Study(large_sheet())
   study.try_change(:quiet(Quieting { station: 29, cut: 3 }))
   var user = Driver(study)
-  expect line_of(user.press("v\t" + "\x1b[6~".repeat(5)), "J50").ends_with("│ 85.0 82.0 within S30")
+  expect line_of(user.press("v\t" + page_down.repeat(5)), "J50").ends_with("│ 85.0 82.0 within S30")
 }
 
 test "a level is shown whole or not at all, in a window of any size" {
