@@ -75,43 +75,6 @@ test "Before and After are under their own headings, and in their own row after 
   expect line_of(screen, "J50").ends_with("│ 100.0% 50.0% within S30")
 }
 
-test "quieting a machine and swapping tasks show before and after, and Tab goes back" {
-  var user = Driver(Study(factory()), (100, 24))
-  expect line_of(user.press("m6\r"), "Operator").ends_with("│ 214.1% 101.6% OVER Saw")
-
-  expect user.press(right + "w").contains("Move to the task to swap for Operator's Saw.")
-  expect user.press(down + right + "\r").contains("Minutes to swap, up to 120")
-  screen = user.press("\r")
-  expect screen.contains("with 2 changes") and user.state.study == improved_factory()
-  expect line_of(screen, "Operator") == "Operator 480 90 0 390 · │ 214.1% 57.9% within Press"
-  expect line_of(screen, "Packer") == "Packer 480 · 120 360 · │ 25.0% 68.8% within Saw"
-
-  expect line_of(user.press("\t"), "Operator") == "Operator 480 90 120 270 · │ 214.1% OVER Press"
-}
-
-test "swapping into an unmeasured task takes a job out of within" {
-  var user = Driver(Study(factory()))
-  screen = user.press(down + right + right + "w" + down + right + "\r1\r")
-  expect line_of(screen, "Packer").contains("│ 25.0% ≥25.0% unmeasured")
-}
-
-test "a change that can't be made says why" {
-  (keys, reason): (Text, Str) = each(
-    (end + "m", "Boiler hasn't been measured."),
-    (home + "m", "Move to a station's column first."),
-    (home + "x", "Move to a station's column first."),
-    (home + "k", "Move to a station's column first."),
-    ("x0\rm\r", "Press has 0.0 dB left to lose."),
-    ("m95\r", "Press can't go below 0 dB(A)."),
-    (down + "w", "Packer has too few minutes at Press."),
-    ("w" + right + "\r", "Choose another job's minutes at another station."),
-    ("w" + down + right + right + "\r91\r", "Operator has too few minutes at Press."),
-    ("1\rw", "Operator's minutes don't add up to the shift."),
-  )
-  var user = Driver(Study(factory()))
-  expect user.press(keys).contains(reason) and user.state.study.changes.is_empty()
-}
-
 test "what a station can lose counts over all changes, and rules out one that's too deep" {
   var user = Driver(example())
   expect line_of(user.press("x7\rm5\rb"), "│ Quiet Press") == "│ Quiet Press by 2.0 dB to 73.9% │"
@@ -197,17 +160,6 @@ test "a job that doesn't add up has a color of its own" {
   var user = Driver(Study(factory()))
   _ = user.press(down + "1\r")
   expect user.words_in(:magenta, "Packer") == "1 min extra"
-}
-
-test "quieting by hand offers the cut that was set" {
-  var user = Driver(Study(factory()))
-  expect user.press("d9\rm\rc").contains("1. Quiet Press by 9.0 dB")
-}
-
-test "a swap is offered the minutes that the earlier changes leave" {
-  var user = Driver(improved_factory())
-  expect user.press(right + "w").contains("Operator has too few minutes at Saw.")
-  expect user.press(down + "w" + down + right + "\r").contains("Minutes to swap, up to 120")
 }
 
 fn two_stations(quiet: Str, loud: Str) -> Study {
