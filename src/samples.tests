@@ -45,3 +45,15 @@ pub fn improved_factory() -> Study {
 
   improved
 }
+
+// Thirty stations at the limit, and fifty jobs at the last of them. Only the last job adds up.
+pub fn large_sheet() -> Sheet {
+  var large = Sheet.new()
+  for station in 1..=30 { large.add_station("S{station}", 85) }
+  for job in 0..50 {
+    large.add_job("J{job + 1}", 480)
+    large.set_minutes(job, 29, 431 + job)
+  }
+
+  large
+}
