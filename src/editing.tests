@@ -113,3 +113,8 @@ test "however minutes are emptied, the screen says what was there, if anything w
   _ = user.press("u")
   expect user.state.study == study
 }
+
+test "a job that doesn't add up stops an export" {
+  var user = Driver(Study(factory()))
+  expect user.press("1\re").contains("Can't export yet: Operator's minutes don't add up")
+}

@@ -1,3 +1,4 @@
+// Checks the rows, their colors, moving about and the help.
 import ./change { Quieting }
 import ./driver { Driver, down, end, escape, home, left, line_of, page_down, right, up }
 import ./samples { factory, improved_factory, large_sheet, sheet_of }
@@ -42,34 +43,6 @@ test "Before and After are under their own headings, and in their own row after 
   expect line_of(screen, "J50").ends_with("│ 100.0% 50.0% within S30")
 }
 
-test "a job that doesn't add up stops an export" {
-  var user = Driver(Study(factory()))
-  expect user.press("1\re").contains("Can't export yet: Operator's minutes don't add up")
-}
-
-test "? explains the keys" {
-  var user = Driver(Study(factory()))
-  expect user.press("?").contains("Try quieting the machine in this column.")
-  expect not user.press(escape).contains("Try quieting")
-}
-
-test "the help fits on 80 by 24, with the keys for planning" {
-  var user = Driver(Study(factory()))
-  screen = user.press("?")
-  for start in ["│ Arrows", "│ x Set the most", "│ k Mark", "│ p Plan", "│ Esc close"] {
-    expect line_of(screen, start).starts_with(start)
-  }
-}
-
-test "every line of the help is whole at 80 by 24, and they give v and r" {
-  var user = Driver(Study(factory()))
-  screen = user.press("?")
-  for (key, action) in key_guide { expect screen.contains("│ {key.pad_end(8)}{action} ") }
-  expect line_of(screen, "│ v ").contains("daily levels in dB(A)")
-  expect line_of(screen, "│ u r ").contains("Undo, redo")
-  expect screen.contains("leaves out a task that hasn't been measured.")
-}
-
 test "each dose has the color of its own verdict, before and after" {
   var user = Driver(improved_factory())
   _ = user.press("\t")
@@ -104,4 +77,19 @@ test "an exact tie names the first station at 90 dB(A) and 5 dB too" {
   joinery.criteria = Criteria { limit: 90, exchange_rate: 5 }
   var user = Driver(Study(joinery))
   expect line_of(user.press(""), "Joiner").ends_with("│ 88.8% within Saw")
+}
+
+test "? explains the keys, with every line whole at 80 by 24, until Esc" {
+  var user = Driver(Study(factory()))
+  screen = user.press("?")
+  for (key, action) in key_guide { expect screen.contains("│ {key.pad_end(8)}{action} ") }
+  for start in ["│ Arrows", "│ x Set the most", "│ k Mark", "│ p Plan", "│ Esc close"] {
+    expect line_of(screen, start).starts_with(start)
+  }
+
+  expect screen.contains("Try quieting the machine in this column.")
+  expect line_of(screen, "│ v ").contains("daily levels in dB(A)")
+  expect line_of(screen, "│ u r ").contains("Undo, redo")
+  expect screen.contains("leaves out a task that hasn't been measured.")
+  expect not user.press(escape).contains("Try quieting")
 }
