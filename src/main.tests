@@ -18,10 +18,16 @@ with Env = FakeEnv { vars: Map(), arguments: ["factory.json"] },
   Stdout, Console = FakeStdout.new(),
   Terminal = FakeTerminal.new()
 
+fn put_on_disk(study: Study) { Fs.files["factory.json"] = study.to_json().into_bytes() }
+
+fn saved_study() -> Study { Study.from_json(Fs.files["factory.json"]) }
+
+fn saved_stations() -> List<Text> { saved_study().sheet.stations.map(station => station.name) }
+
 test "q quits, and the terminal is put back" {
   // If the q were lost, the program would rightly keep running.
   run_as_written()
-  Fs.files["factory.json"] = improved_factory().to_json().into_bytes()
+  put_on_disk(improved_factory())
   Stdin.after(2s, "q")
   expect main() == 0 and Terminal.mode is :normal
   expect Stdout.out.contains("214.1%")
@@ -52,10 +58,6 @@ test "a file that isn't a sheet is left alone" {
   expect Log.lines.any(line => line.contains("that isn't a valid sheet"))
 }
 
-fn saved_stations() -> List<Text> {
-  Study.from_json(Fs.files["factory.json"]).sheet.stations.map(station => station.name)
-}
-
 test "the last edit is saved however the program ends, and is there the next time" {
   run_as_written()
   Stdin.after(1s, "sPress\r94\r")
@@ -73,7 +75,7 @@ test "the last edit is saved however the program ends, and is there the next tim
 
 test "the settings are there the next time, and so the plan is the same" {
   run_as_written()
-  Fs.files["factory.json"] = example().to_json().into_bytes()
+  put_on_disk(example())
   Stdin.after(1s, "x3\rkq")
   expect main() == 0 and saved_study().sheet.stations[0].is_kept
 
@@ -85,7 +87,7 @@ test "the settings are there the next time, and so the plan is the same" {
 
 test "one Delete too many in the list of changes leaves the measurements in the file" {
   run_as_written()
-  Fs.files["factory.json"] = example().to_json().into_bytes()
+  put_on_disk(example())
   Stdin.after(1s, "{up}m1\rc{delete.repeat(3)}{backspace}")
   Stdin.after(2s, escape)
   Stdin.after(3s, "q")
@@ -94,7 +96,7 @@ test "one Delete too many in the list of changes leaves the measurements in the 
 
 test "a measurement that r brings back is in the file" {
   run_as_written()
-  Fs.files["factory.json"] = example().to_json().into_bytes()
+  put_on_disk(example())
   Stdin.after(1s, "{up}97\r{left}m5\ruu")
   Stdin.after(2s, "rq")
   expect main() == 0
@@ -132,7 +134,7 @@ test "a sheet that can't be saved is printed at the end" {
 
 fn run_on_factory(keys: Str) {
   run_as_written()
-  Fs.files["factory.json"] = improved_factory().to_json().into_bytes()
+  put_on_disk(improved_factory())
   Stdin.after(1s, keys)
   Stdin.after(2s, interrupt)
   _ = main()
@@ -146,7 +148,7 @@ test "the comparison is exported under the usual name, or one that's typed" {
 
 test "the export has the daily levels, whichever is on the screen" {
   run_as_written()
-  Fs.files["factory.json"] = example().to_json().into_bytes()
+  put_on_disk(example())
   Stdin.after(1s, "m5\re\rvelevels\rq")
   expect main() == 0 and Fs.files["levels.csv"] == Fs.files["comparison.csv"]
   expect Fs.files["levels.csv"].utf8_lossy().lines()[1]
@@ -195,8 +197,6 @@ test "the last edit is saved even if the terminal can't be put back" {
   expect saved_stations() == ["Press"]
 }
 
-fn saved_study() -> Study { Study.from_json(Fs.files["factory.json"]) }
-
 // A terminal sends Alt and a key as Esc and that key.
 const alt = escape
 
@@ -228,7 +228,7 @@ fn rescue(jobs: Int, stations: Int) -> (Text, Study) {
   var study = Study(Sheet.new())
   for station in 0..stations { study.add_station("Station {station}", 85) }
   for job in 0..jobs { study.add_job("Job {job}", 480) }
-  Fs.files["factory.json"] = study.to_json().into_bytes()
+  put_on_disk(study)
   Fs.free_bytes = 0
 
   run_as_written()
