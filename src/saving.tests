@@ -19,9 +19,13 @@ fn press(running: HostProcess, keys: Str, expected: Str) {
   expect becomes_true(1s, () => screen(running).contains(expected))
 }
 
+fn launch() -> HostProcess { start_command("sheet.json", has_terminal: true) }
+
+fn has_started(running: HostProcess) -> Bool { screen(running).contains("dose sheet") }
+
 fn start() -> HostProcess {
-  running = start_command("sheet.json", has_terminal: true)
-  expect becomes_true(1s, () => screen(running).contains("dose sheet"))
+  running = launch()
+  expect becomes_true(1s, () => has_started(running))
   running
 }
 
@@ -113,6 +117,25 @@ test "the screen says when the file has been overwritten, without waiting for an
 
     write_file("sheet.json", "last week's backup")
     expect becomes_true(5s, () => screen(running).contains("NOT SAVED: another program"))
+  })
+}
+
+test "when two people edit one file at once, neither's work is lost" with scenarios {
+  scenarios.run(program.main, autostart: false, () => {
+    (first, second) = (launch(), launch())
+    expect becomes_true(1s, () => has_started(first) and has_started(second))
+
+    first.type_text("jWelder\rq")
+    second.type_text("jDriver\rq")
+    codes = (first.wait_for_exit(5s), second.wait_for_exit(5s))
+    (kept, printed, refused) = if codes.0 == 0 {
+      ("Welder", "Driver", second)
+    } else {
+      ("Driver", "Welder", first)
+    }
+
+    expect codes is (0, 1) | (1, 0)
+    expect is_saved(kept) and has_printed(refused, printed)
   })
 }
 
