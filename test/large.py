@@ -1,16 +1,12 @@
 #!/usr/bin/env python3
 """Runs the built program on a very large factory, and checks its export by the handbook's formula."""
 import csv
-import fcntl
 import json
 import math
-import os
-import pty
 import random
-import struct
-import subprocess
-import termios
 import time
+
+from session import Session
 
 JOBS, STATIONS = 1000, 100
 
@@ -37,27 +33,13 @@ with open("factory.json", "w") as file:
     criteria = {"limit": 85, "exchange_rate": 3}
     json.dump({"sheet": {"criteria": criteria, "stations": stations, "jobs": jobs}}, file)
 
-keyboard, terminal = pty.openpty()
-fcntl.ioctl(terminal, termios.TIOCSWINSZ, struct.pack("4H", 24, 80, 0, 0))
-program = subprocess.Popen([os.environ["PROGRAM"], "factory.json"], stdin=terminal, stdout=terminal)
-os.close(terminal)
-
-screen = b""
-while b"quit" not in screen:
-    screen += os.read(keyboard, 4096)
+session = Session("factory.json")
 
 # Walk down 20 jobs, half with levels shown, look at the suggestions, quiet a station and export.
 start = time.monotonic()
 walk = [b"\x1b[B"] * 10
 keys = walk + [b"v"] + walk + [b"b", b"\r", b"u", b"m", b"7", b"\r", b"e", b"\r", b"q"]
-os.write(keyboard, b"".join(keys))
-try:
-    while os.read(keyboard, 4096):
-        pass
-except OSError:
-    pass  # This is how Linux says that the program has closed the terminal.
-
-assert program.wait() == 0
+session.finish(b"".join(keys))
 print(f"{(time.monotonic() - start) / len(keys) * 1000:.0f} ms for each key")
 
 with open("comparison.csv", encoding="utf-8-sig") as file:

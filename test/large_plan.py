@@ -1,14 +1,9 @@
 #!/usr/bin/env python3
 """Times a plan for a very large factory, and checks what it does by the handbook's formula."""
-import fcntl
 import json
-import os
-import pty
 import random
-import struct
-import subprocess
-import termios
-import time
+
+from session import Session
 
 JOBS, STATIONS = 1000, 100
 
@@ -26,33 +21,12 @@ with open("factory.json", "w") as file:
     criteria = {"limit": 85, "exchange_rate": 3}
     json.dump({"sheet": {"criteria": criteria, "stations": stations, "jobs": jobs}}, file)
 
-keyboard, terminal = pty.openpty()
-fcntl.ioctl(terminal, termios.TIOCSWINSZ, struct.pack("4H", 24, 80, 0, 0))
-program = subprocess.Popen([os.environ["PROGRAM"], "factory.json"], stdin=terminal, stdout=terminal)
-os.close(terminal)
-
-
-def seconds_to_show(keys, text):
-    start, screen = time.monotonic(), b""
-    os.write(keyboard, keys)
-    while text not in screen:
-        screen += os.read(keyboard, 4096)
-    return time.monotonic() - start
-
-
-seconds_to_show(b"", b"quit")
-planning = seconds_to_show(b"p", b"before,")
-adding = seconds_to_show(b"\r", b"After")
+session = Session("factory.json")
+planning = session.seconds_to_show(b"p", b"before,")
+adding = session.seconds_to_show(b"\r", b"After")
 print(f"{planning * 1000:.0f} ms to plan, and {adding * 1000:.0f} ms to add the cuts")
 
-os.write(keyboard, b"q")
-try:
-    while os.read(keyboard, 4096):
-        pass
-except OSError:
-    pass  # This is how Linux says that the program has closed the terminal.
-
-assert program.wait() == 0
+session.finish(b"q")
 assert planning < 2
 
 with open("factory.json") as file:
