@@ -1,6 +1,6 @@
 import sim
 import ./driver {
-  Driver, backspace, delete, down, end, escape, home, left, line_of, page_up, right, up,
+  Driver, backspace, clear, delete, down, end, escape, home, left, line_of, page_up, right, up,
 }
 import ./samples { example, factory, improved_factory }
 import ./study { Study }
@@ -19,6 +19,31 @@ test "a change that stops fitting is pointed out" {
   var user = Driver(improved_factory())
   expect user.press("91\r").contains("1 change no longer fits")
   expect user.press("c").contains("Left out: Operator's minutes don't add up to the shift")
+}
+
+test "two changes that stop fitting are both explained, and Backspace drops one" {
+  var user = Driver(example())
+  var screen = user.press("m2\rm3\r\t{up}{delete}")
+  expect line_of(screen, "Operator").contains("│ ≥34.2% unmeasured")
+  expect screen.contains("2 changes no longer fit, and are left out.")
+  expect user.press("c").count("Left out: Press hasn't been measured") == 2
+
+  screen = user.press(backspace)
+  expect screen.contains("1. Quiet Press by 3.0 dB") and not screen.contains("2. Quiet")
+}
+
+test "changes follow their station through a new name, its removal and undoing that" {
+  var user = Driver(example())
+  var screen = user.press("m2\rm3\r\t{up}{up}\r{clear}Punch\rc")
+  expect screen.contains("1. Quiet Punch by 2.0 dB") and screen.contains("2. Quiet Punch by 3.0 dB")
+
+  screen = user.press(escape + delete)
+  expect screen.contains("Removed Punch and 2 changes. Press u to undo.")
+  expect line_of(screen, "Operator").ends_with("│ 120 min short")
+
+  screen = user.press("u")
+  expect screen.contains("Undid removing Punch and 2 changes. Press r to redo.")
+  expect line_of(screen, "Operator").contains("│ 234.2% OVER")
 }
 
 test "removing a job or a station drops its changes, and leaves the others as they read" {

@@ -16,6 +16,18 @@ test "a sheet is typed in from nothing" {
   expect line_of(user.press(up + "70\r"), "Operator").ends_with("│ 53.0% within Press")
 }
 
+test "a new job needs a name of its own, and is filled in on the sheet as measured" {
+  var user = Driver(example())
+  var screen = user.press("m5\rjpacker\r")
+  expect screen.contains("The name packer is already in use.")
+  expect line_of(screen, "New job") == "New job's name: packer" and screen.contains("with 1 change")
+
+  screen = user.press(clear + "Driver\r")
+  expect screen.contains("Noise dose sheet, as measured")
+  expect line_of(screen, "Driver").ends_with("│ 480 min short")
+  expect line_of(user.press("="), "Driver") == "Driver 480 480 · · · · │ 800.0% OVER Press"
+}
+
 test "the limit and the halving apply to every row" {
   var user = Driver(Study(factory()))
   screen = user.press("l89\rh5\r")
@@ -48,6 +60,16 @@ test "a refused answer can be corrected or abandoned" {
 test "= refuses to go below nothing" {
   var user = Driver(Study(factory()))
   expect user.press("500\r=").contains("already take more than the shift")
+}
+
+test "a command that's for another kind of cell says where to move, and isn't a step" {
+  var user = Driver(example())
+  expect user.press(left + delete)
+    .contains("A job needs a shift. To remove the job, move to its name.")
+  expect user.press("=").contains("Move to a job's minutes first.")
+  expect user.press("w").contains("Move to a job's minutes first.")
+  expect user.press(right + up + "b").contains("Move to a job's row first.")
+  expect user.press("u").contains("There's nothing to undo.")
 }
 
 test "the changed sheet can't be edited" {

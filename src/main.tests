@@ -33,6 +33,13 @@ test "q quits, and the terminal is put back" {
   expect Stdout.out.contains("214.1%")
 }
 
+test "q in the help only closes it" {
+  run_as_written()
+  Stdin.after(1s, "\r?q")
+  Stdin.after(2s, "jWelder\rq")
+  expect main() == 0 and saved_study().sheet.jobs[0].name == "Welder"
+}
+
 test "Ctrl-C isn't a success" {
   run_as_written()
   Stdin.after(1s, interrupt)

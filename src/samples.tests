@@ -57,3 +57,17 @@ pub fn large_sheet() -> Sheet {
 
   large
 }
+
+// Nineteen packers, and below them an operator who also works the press, so that the rows scroll.
+pub fn packing_hall() -> Study {
+  var hall = Study(sheet_of([("Packing", 78), ("Press", 94)], []))
+  for job in 0..19 {
+    hall.add_job(Name("Packer {job + 1}"), 480)
+    hall.set_minutes(job, 0, 480)
+  }
+
+  hall.add_job("Operator", 480)
+  hall.set_minutes(19, 0, 360)
+  hall.set_minutes(19, 1, 120)
+  hall
+}

@@ -1,21 +1,7 @@
 // Swaps tasks by hand, and checks what she's told.
-import ./driver { Driver, delete, down, escape, home, line_of, page_up, right }
-import ./samples { example, sheet_of }
+import ./driver { Driver, delete, down, escape, home, left, line_of, page_down, page_up, right }
+import ./samples { example, packing_hall }
 import ./sheet { Name }
-import ./study { Study }
-
-fn packing_hall() -> Study {
-  var hall = Study(sheet_of([("Packing", 78), ("Press", 94)], []))
-  for job in 0..19 {
-    hall.add_job(Name("Packer {job + 1}"), 480)
-    hall.set_minutes(job, 0, 480)
-  }
-
-  hall.add_job("Operator", 480)
-  hall.set_minutes(19, 0, 360)
-  hall.set_minutes(19, 1, 120)
-  hall
-}
 
 test "a swap says that it has put a job over, when that job's row has scrolled off" {
   message = "Packer 1 is OVER at 214.9%, and Operator is within at 19.9%."
@@ -24,6 +10,19 @@ test "a swap says that it has put a job over, when that job's row has scrolled o
   expect screen.contains(message) and user.words_in(:red, message) == message
   expect line_of(screen, "Packer 1 480").starts_with("no such line")
   expect user.state.study.changes.size == 1
+}
+
+test "a later step that puts a swapped job over gets no message, and p counts that job" {
+  var user = Driver(packing_hall())
+  expect user.press("{right}m10\r{left}w{page_down}{page_down}{right}w")
+    .contains("Minutes to swap, up to 120")
+  expect user.press("\r").contains("Packer 1 is within at 34.8%, and Operator is within at 19.9%.")
+
+  _ = user.press("c" + delete)
+  expect user.state.notice is none
+  screen = user.press(escape + "p")
+  expect screen.contains("Jobs over: 1 before, 0 after")
+    and screen.contains("Quiet Press by 3.7 dB")
 }
 
 test "a swap onto an unmeasured task says so, and isn't green" {

@@ -1,8 +1,8 @@
 // Checks the rows, their colors, moving about and the help.
 import ./change { Quieting }
-import ./driver { Driver, down, end, escape, home, left, line_of, page_down, right, up }
-import ./samples { factory, improved_factory, large_sheet, sheet_of }
-import ./sheet { Minutes }
+import ./driver { Driver, down, end, escape, home, left, line_of, page_down, page_up, right, up }
+import ./samples { factory, improved_factory, large_sheet, packing_hall, sheet_of }
+import ./sheet { Minutes, Sheet }
 import ./sound { Criteria, Level }
 import ./study { Study }
 
@@ -25,6 +25,18 @@ test "the arrows move the highlight" {
 
   _ = user.press(down + down + down + home + right + left)
   expect user.highlighted() == "Packer"
+}
+
+test "Page Down and Page Up move ten jobs, or as far as there are jobs" {
+  var user = Driver(packing_hall())
+  for (keys, job) in [
+    ("", "Packer 1"),
+    (page_down, "Packer 11"),
+    (page_down, "Operator"),
+    (page_up, "Packer 10"),
+  ] {
+    expect user.press(keys).contains(" {job}'s minutes at Packing: ")
+  }
 }
 
 test "a large sheet scrolls, with the names and the results in view" {
@@ -92,4 +104,14 @@ test "? explains the keys, with every line whole at 80 by 24, until Esc" {
   expect line_of(screen, "│ u r ").contains("Undo, redo")
   expect screen.contains("leaves out a task that hasn't been measured.")
   expect not user.press(escape).contains("Try quieting")
+}
+
+test "an empty sheet has no cell to edit, and q or ? closes its help" {
+  var user = Driver(Study(Sheet.new()))
+  start = user.press("")
+  expect user.press("\r").contains("Add a station or a job first.")
+  for close in ["q", "?"] {
+    expect user.press("?").contains("Try quieting")
+    expect user.press(close) == start
+  }
 }
