@@ -1,11 +1,12 @@
 // The state of the interface, and what the user can do to it. It knows nothing about the screen.
 import ./advice { Suggestion }
-import ./change { Misfit, Swap, SwapMinutes }
+import ./change { Change, Misfit, Swap, SwapMinutes }
 import ./comparison
 import ./cursor { Cell, Cursor }
 import ./dose
 import ./entry { Question }
 import ./export_file { Request, Result }
+import ./history { History, Step, Timeline }
 import ./plan { Plan }
 import ./sheet { Minutes, Sheet }
 import ./sound
@@ -27,10 +28,6 @@ pub type Mode =
 // A line that's shown until the user does something else.
 pub type Notice = news(Text) | warning(Text)
 
-// An edit, a setting or a change. `study` is what undoing it gives, or once it's undone, what
-// redoing it gives. `words` follow "Undid" or "Redid".
-data Step { words: Text, study: Study }
-
 pub type App {
   pub readonly study: Study,
   pub readonly cursor: Cursor,
@@ -45,9 +42,7 @@ pub type App {
   // Whether the grid has daily levels in place of percentages.
   pub readonly shows_levels: Bool = false,
   wants_changes_shown: Bool = false,
-  // The next step to undo, and the next to redo, are each at the end.
-  past: List<Frozen<Step>> = [],
-  undone: List<Frozen<Step>> = [],
+  history: History = History.new(),
 }
 
 pub fn App.new(take study: Study) -> App {
@@ -77,29 +72,19 @@ pub fn App.move(edit self, down: Int, right: Int) {
 
 fn App.warn(edit self, take message: Text) { @notice = :warning(message) }
 
-// The studies that undo and redo can reach, from the oldest on.
-spec fn App.timeline(self) -> [Study] {
-  @past.map(step => step.study) + [@study] + @undone.reversed().map(step => step.study)
-}
-
-// Whether the study is now so many steps along the same timeline.
-spec fn has_moved(before: App, after: App, steps: Int) -> Bool {
-  after.timeline() == before.timeline()
-    and after.past.size == before.past.size + steps
-    and before.timeline().get(after.past.size) == after.study
-}
+spec fn App.timeline(self) -> Timeline { @history.timeline(@study) }
 
 // Every edit comes through here, so that it can be undone.
-fn App.replace_study(edit self, take edited: Study, take words: Text) {
-  claim if (old edited) == old @study {
-    has_moved(old self, self, 0)
-  } else {
-    @undone.is_empty() and @timeline() == (old self).timeline()[..=(old @past.size)] + [old edited]
-  }
+fn App.replace_study(edit self, take edited: Study, take step: Step) {
+  claim @timeline()
+    == if (old edited) == old @study {
+      (old self).timeline()
+    } else {
+      (old self).timeline().branched(old edited)
+    }
 
   if edited == @study { return }
-  @past.push(Frozen.of(Step { words, study: replace(edit @study, edited) }))
-  @undone.clear()
+  @history.record(edit @study, edited, step)
   @move(0, 0)
 }
 
@@ -107,7 +92,8 @@ fn App.replace_study(edit self, take edited: Study, take words: Text) {
 fn App.take_answer(edit self, question: Question, take edited: Study) {
   if question is :cell(cell) { @notice = emptying_notice(cell, @study.sheet, edited.sheet) }
   words = question.describe_answer(@study, edited)
-  @replace_study(edited, words)
+  tried = if question is :quiet(_) | :swap(_) { edited.changes.last() } else { none }
+  @replace_study(edited, Step { words, tried })
 }
 
 const undo_hint = "Press u to undo."
@@ -135,30 +121,25 @@ fn App.refuses_edit(edit self) -> Bool {
 }
 
 pub fn App.undo(edit self) {
-  claim has_moved(old self, self, if old @past.is_empty() { 0 } else { -1 })
+  claim @timeline() == (old self).timeline().moved(-1)
 
-  step = @past.pop() else return @warn("There's nothing to undo.")
-  @undone.push(@cross(step, "Undid {step.words}. Press r to redo."))
+  step = @history.undo(edit @study) else return @warn("There's nothing to undo.")
+  @move(0, 0)
+  @notice = history_notice("Undid {step.words}. Press r to redo.", step.dropped, @study)
 }
 
 pub fn App.redo(edit self) {
-  claim has_moved(old self, self, if old @undone.is_empty() { 0 } else { 1 })
+  claim @timeline() == (old self).timeline().moved(1)
 
-  step = @undone.pop() else return @warn("There's nothing to redo.")
-  @past.push(@cross(step, "Redid {step.words}. {undo_hint}"))
+  step = @history.redo(edit @study) else return @warn("There's nothing to redo.")
+  @move(0, 0)
+  @notice = history_notice("Redid {step.words}. {undo_hint}", step.tried, @study)
 }
 
-// Goes to the study on the other side of a step, and returns the step that leads back.
-fn App.cross(edit self, step: Frozen<Step>, message: Str) -> Frozen<Step> {
-  back = Step { words: step.words, study: replace(edit @study, step.study) }
-  @move(0, 0)
-  @notice = if @study.swap_added_to(back.study) is some(trade) {
-    swap_notice("{message} ", @study.outcome().sheet, trade)
-  } else {
-    :news(message)
-  }
-
-  Frozen.of(back)
+// A swap that comes back is told of again.
+fn history_notice(message: Str, brought_back: Change?, study: Study) -> Notice {
+  some(:swap(trade)) = brought_back else return :news(message)
+  swap_notice("{message} ", study.outcome().sheet, trade)
 }
 
 spec fn are_both_within(grid: Sheet, trade: Swap) -> Bool {
@@ -275,7 +256,7 @@ fn App.take_removal(edit self, name: Str, take edited: Study) {
   dropped = @study.changes.size - edited.changes.size
   changes = if dropped == 0 { "" } else { " and {dropped.with_noun("change", "changes")}" }
   @notice = :news("Removed {name}{changes}. {undo_hint}")
-  @replace_study(edited, "removing {name}{changes}")
+  @replace_study(edited, Step { words: "removing {name}{changes}" })
 }
 
 const no_station = "Move to a station's column first."
@@ -290,7 +271,8 @@ pub fn App.toggle_kept(edit self) {
   var edited = @study
   was = @study.sheet.stations[station]
   edited.set_kept(station, not was.is_kept)
-  @replace_study(edited, "{if was.is_kept { "unmarking" } else { "marking" }} {was.name} as kept")
+  words = "{if was.is_kept { "unmarking" } else { "marking" }} {was.name} as kept"
+  @replace_study(edited, Step { words })
 }
 
 pub fn App.start_quieting(edit self) {
@@ -351,7 +333,8 @@ pub fn App.try_suggestion(edit self, chosen: Suggestion) {
 
   var edited = @study
   edited.try_change(chosen.change) catch _ { panic("a suggestion fits the sheet it was made for") }
-  @replace_study(edited, entry.trying(chosen.change, @study.sheet))
+  words = entry.trying(chosen.change, @study.sheet)
+  @replace_study(edited, Step { words, tried: chosen.change })
   @mode = :browsing
 }
 
@@ -364,7 +347,8 @@ pub fn App.show_plan(edit self) {
 pub fn App.accept_plan(edit self, shown: Plan) {
   claim @study == shown.study.value
 
-  @replace_study(shown.study.value, "adding the plan's {shown.cuts.size.with_noun("cut", "cuts")}")
+  words = "adding the plan's {shown.cuts.size.with_noun("cut", "cuts")}"
+  @replace_study(shown.study.value, Step { words })
   if not shown.cuts.is_empty() { @wants_changes_shown = true }
   @mode = :browsing
 }
@@ -382,7 +366,8 @@ pub fn App.drop_selected_change(edit self) {
 
   var edited = @study
   edited.drop_change(@selected)
-  @replace_study(edited, "dropping \"{@study.changes[@selected].describe(@study.sheet)}\"")
+  dropped = @study.changes[@selected]
+  @replace_study(edited, Step { words: "dropping \"{dropped.describe(@study.sheet)}\"", dropped })
 }
 
 pub fn App.start_export(edit self) {

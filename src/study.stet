@@ -1,6 +1,6 @@
 // All that's saved: the sheet as it was measured, and the changes that are being tried on it.
 import json { Json }
-import ./change { Change, Cut, Misfit, Swap }
+import ./change { Change, Cut, Misfit }
 import ./sheet { Minutes, Name, Sheet, Shift }
 import ./sound { Criteria, Level }
 
@@ -177,16 +177,6 @@ pub fn Study.drop_change(edit self, at: Size) {
   claim @changes == (old @changes).without(at)
 
   _ = @changes.remove(at)
-}
-
-// Returns the swap that this has and `other` lacks, where the two are one step apart and that's all
-// that the step did.
-pub fn Study.swap_added_to(self, other: Study) -> Swap? {
-  if @changes.size != other.changes.size + 1 or @sheet != other.sheet { return none }
-  var at = 0
-  while other.changes.get(at) == @changes[at] { at += 1 }
-  :swap(trade) = @changes[at] else return none
-  trade
 }
 
 pub fn Study.set_criteria(edit self, criteria: Criteria) { @sheet.criteria = criteria }

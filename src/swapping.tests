@@ -32,6 +32,16 @@ test "a swap onto an unmeasured task says so, and isn't green" {
   expect screen.contains(message) and user.words_in(:green, message) == ""
 }
 
+test "a suggested swap is told of when it's redone, and no swap is when it goes" {
+  var user = Driver(example(), (200, 24))
+  told = "Operator is OVER at 152.9%, and Packer is within at "
+  expect not user.press("b{down}\r").contains(told)
+  expect not user.press("u").contains("Operator is ")
+  expect user.press("r").contains(told)
+  expect user.press("c{delete}{escape}u").contains(told)
+  expect not user.press("r").contains("Operator is ")
+}
+
 test "the message stays in percent while the grid has daily levels" {
   var user = Driver(packing_hall())
   expect user.press("vw{down.repeat(19)}{right}\r\r").contains("Packer 1 is OVER at 214.9%")
