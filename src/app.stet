@@ -6,10 +6,11 @@ import ./cursor { Cell, Cursor }
 import ./dose
 import ./entry { Question }
 import ./export_file { Request, Result }
-import ./history { History, Step, Timeline }
+import ./history { History, Timeline }
 import ./plan { Plan }
 import ./sheet { Minutes, Sheet }
 import ./sound
+import ./step { Action, Step }
 import ./study { Study }
 import ./summary
 
@@ -75,7 +76,7 @@ fn App.warn(edit self, take message: Text) { @notice = :warning(message) }
 spec fn App.timeline(self) -> Timeline { @history.timeline(@study) }
 
 // Every edit comes through here, so that it can be undone.
-fn App.replace_study(edit self, take edited: Study, take step: Step) {
+fn App.take_step(edit self, action: Action, take edited: Study) {
   claim @timeline()
     == if (old edited) == old @study {
       (old self).timeline()
@@ -84,16 +85,20 @@ fn App.replace_study(edit self, take edited: Study, take step: Step) {
     }
 
   if edited == @study { return }
-  @history.record(edit @study, edited, step)
+  @notice = action_notice(action, @study, edited)
+  taken = Step(action, @study, edited)
+  @history.record(edit @study, edited, taken)
   @move(0, 0)
 }
 
-// Takes the study as it is once this question has been answered, by typing or by a single key.
-fn App.take_answer(edit self, question: Question, take edited: Study) {
-  if question is :cell(cell) { @notice = emptying_notice(cell, @study.sheet, edited.sheet) }
-  words = question.describe_answer(@study, edited)
-  tried = if question is :quiet(_) | :swap(_) { edited.changes.last() } else { none }
-  @replace_study(edited, Step { words, tried })
+// Returns none if the grid shows all that there is to say.
+fn action_notice(action: Action, before: Study, after: Study) -> Notice? {
+  match action {
+    :answer(:cell(cell)) => emptying_notice(cell, before.sheet, after.sheet)
+    :answer(:swap(trade)) => swap_notice("", after.outcome().sheet, trade)
+    :remove(name) => :news("Removed {step.what_was_removed(name, before, after)}. {undo_hint}")
+    else => none
+  }
 }
 
 const undo_hint = "Press u to undo."
@@ -123,17 +128,17 @@ fn App.refuses_edit(edit self) -> Bool {
 pub fn App.undo(edit self) {
   claim @timeline() == (old self).timeline().moved(-1)
 
-  step = @history.undo(edit @study) else return @warn("There's nothing to undo.")
+  undone = @history.undo(edit @study) else return @warn("There's nothing to undo.")
   @move(0, 0)
-  @notice = history_notice("Undid {step.words}. Press r to redo.", step.dropped, @study)
+  @notice = history_notice("Undid {undone.words}. Press r to redo.", undone.dropped, @study)
 }
 
 pub fn App.redo(edit self) {
   claim @timeline() == (old self).timeline().moved(1)
 
-  step = @history.redo(edit @study) else return @warn("There's nothing to redo.")
+  redone = @history.redo(edit @study) else return @warn("There's nothing to redo.")
   @move(0, 0)
-  @notice = history_notice("Redid {step.words}. {undo_hint}", step.tried, @study)
+  @notice = history_notice("Redid {redone.words}. {undo_hint}", redone.tried, @study)
 }
 
 // A swap that comes back is told of again.
@@ -194,7 +199,7 @@ pub fn App.submit(edit self) {
   :asking(question) = @mode else panic("only a question has an answer to submit")
   var edited = @study
   question.answer(edit edited, @typed) catch refusal { return @warn(refusal.message) }
-  @take_answer(question, edited)
+  @take_step(:answer(question), edited)
   @mode = :browsing
 
   match question {
@@ -208,11 +213,7 @@ pub fn App.submit(edit self) {
       @cursor = Cursor.at_level(@study.sheet.stations.size - 1)
       @edit_cell(none)
     }
-    :quiet(_) => @wants_changes_shown = true
-    :swap(trade) => {
-      @wants_changes_shown = true
-      @notice = swap_notice("", @study.outcome().sheet, trade)
-    }
+    :quiet(_) | :swap(_) => @wants_changes_shown = true
     :cell(_) | :limit | :exchange_rate | :suggested_cut | :can_lose(_) => {}
   }
 }
@@ -227,7 +228,7 @@ pub fn App.fill_shift(edit self) {
 
   var edited = @study
   edited.set_minutes(job, station, minutes)
-  @take_answer(:cell(:minutes(job, station)), edited)
+  @take_step(:answer(:cell(:minutes(job, station))), edited)
 }
 
 // Empties a number, or removes the job or the station whose name this is.
@@ -235,28 +236,27 @@ pub fn App.erase(edit self) {
   if @refuses_edit() { return }
   cell = @cursor.cell() else return
   var edited = @study
-  match cell {
-    :level(station) => edited.set_level(station, none)
-    :minutes(job, station) => edited.set_minutes(job, station, 0)
+  action: Action = match cell {
+    :level(station) => {
+      edited.set_level(station, none)
+      :answer(:cell(cell))
+    }
+    :minutes(job, station) => {
+      edited.set_minutes(job, station, 0)
+      :answer(:cell(cell))
+    }
     :shift(_) => return @warn("A job needs a shift. To remove the job, move to its name.")
     :station_name(station) => {
       edited.remove_station(station)
-      return @take_removal(@study.sheet.stations[station].name, edited)
+      :remove(@study.sheet.stations[station].name)
     }
     :job_name(job) => {
       edited.remove_job(job)
-      return @take_removal(@study.sheet.jobs[job].name, edited)
+      :remove(@study.sheet.jobs[job].name)
     }
   }
 
-  @take_answer(:cell(cell), edited)
-}
-
-fn App.take_removal(edit self, name: Str, take edited: Study) {
-  dropped = @study.changes.size - edited.changes.size
-  changes = if dropped == 0 { "" } else { " and {dropped.with_noun("change", "changes")}" }
-  @notice = :news("Removed {name}{changes}. {undo_hint}")
-  @replace_study(edited, Step { words: "removing {name}{changes}" })
+  @take_step(action, edited)
 }
 
 const no_station = "Move to a station's column first."
@@ -269,10 +269,8 @@ pub fn App.ask_can_lose(edit self) {
 pub fn App.toggle_kept(edit self) {
   station = @cursor.station() else return @warn(no_station)
   var edited = @study
-  was = @study.sheet.stations[station]
-  edited.set_kept(station, not was.is_kept)
-  words = "{if was.is_kept { "unmarking" } else { "marking" }} {was.name} as kept"
-  @replace_study(edited, Step { words })
+  edited.set_kept(station, not @study.sheet.stations[station].is_kept)
+  @take_step(:toggle_kept(station), edited)
 }
 
 pub fn App.start_quieting(edit self) {
@@ -333,8 +331,7 @@ pub fn App.try_suggestion(edit self, chosen: Suggestion) {
 
   var edited = @study
   edited.try_change(chosen.change) catch _ { panic("a suggestion fits the sheet it was made for") }
-  words = entry.trying(chosen.change, @study.sheet)
-  @replace_study(edited, Step { words, tried: chosen.change })
+  @take_step(:try_suggestion(chosen.change), edited)
   @mode = :browsing
 }
 
@@ -347,8 +344,7 @@ pub fn App.show_plan(edit self) {
 pub fn App.accept_plan(edit self, shown: Plan) {
   claim @study == shown.study.value
 
-  words = "adding the plan's {shown.cuts.size.with_noun("cut", "cuts")}"
-  @replace_study(shown.study.value, Step { words })
+  @take_step(:accept_plan(shown.cuts.size), shown.study.value)
   if not shown.cuts.is_empty() { @wants_changes_shown = true }
   @mode = :browsing
 }
@@ -366,8 +362,7 @@ pub fn App.drop_selected_change(edit self) {
 
   var edited = @study
   edited.drop_change(@selected)
-  dropped = @study.changes[@selected]
-  @replace_study(edited, Step { words: "dropping \"{dropped.describe(@study.sheet)}\"", dropped })
+  @take_step(:drop_change(@study.changes[@selected]), edited)
 }
 
 pub fn App.start_export(edit self) {

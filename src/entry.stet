@@ -1,6 +1,6 @@
 // The questions that the user is asked, and what her answers do to the study.
 import unicode
-import ./change { Change, Cut, Misfit, Quieting, Swap, SwapMinutes }
+import ./change { Cut, Misfit, Quieting, Swap, SwapMinutes }
 import ./cursor { Cell }
 import ./sheet { Minutes, Name, NameTaken, Sheet, Shift }
 import ./sound { Criteria, Decibels, ExchangeRate, Level, Limit }
@@ -55,7 +55,7 @@ pub fn Question.default_answer(self, study: Study) -> Text {
 }
 
 const unmeasured = "unmeasured"
-const unknown = "unknown"
+pub const unknown = "unknown"
 
 // Returns what the cell holds, as it would be typed.
 pub fn cell_text(grid: Sheet, cell: Cell) -> Text {
@@ -106,39 +106,6 @@ fn set_cell(edit study: Study, cell: Cell, text: Str) {
     :minutes(job, station) => study.set_minutes(job, station, read_minutes(text))
   }
 }
-
-// Says what an answer did to the study, in words that follow "Undid" or "Redid".
-pub fn Question.describe_answer(self, before: Study, after: Study) -> Text {
-  (was, now) = (before.sheet, after.sheet)
-  match self {
-    :cell(:station_name(at)) => "renaming {was.stations[at].name} to {now.stations[at].name}"
-    :cell(:job_name(at)) => "renaming {was.jobs[at].name} to {now.jobs[at].name}"
-    :cell(:level(at)) => changing(
-      "{was.stations[at].name}'s level",
-      was.stations[at].level_text(),
-      now.stations[at].level_text(),
-    )
-    :cell(:shift(at)) =>
-      changing("{was.jobs[at].name}'s shift", "{was.jobs[at].shift}", "{now.jobs[at].shift} min")
-    :cell(cell) => changing(@wording(before), cell_text(was, cell), cell_text(now, cell))
-    :new_job => "adding the job {now.jobs[was.jobs.size].name}"
-    :new_station => "adding the station {now.stations[was.stations.size].name}"
-    :limit => changing("the daily limit", "{was.criteria.limit}", "{now.criteria.limit} dB(A)")
-    :exchange_rate =>
-      changing("the halving", "{was.criteria.exchange_rate}", "{now.criteria.exchange_rate} dB")
-    :suggested_cut => changing("the suggested cut", "{before.cut}", "{after.cut} dB")
-    :can_lose(at) => changing(
-      "the most dB that {was.stations[at].name} can lose",
-      was.stations[at].can_lose.map(most => "{most}") else unknown,
-      now.stations[at].can_lose.map(most => "{most}") else unknown,
-    )
-    :quiet(_) | :swap(_) => trying(after.changes[before.changes.size], now)
-  }
-}
-
-fn changing(what: Str, was: Str, now: Str) -> Text { "changing {what} from {was} to {now}" }
-
-pub fn trying(tried: Change, grid: Sheet) -> Text { "trying \"{tried.describe(grid)}\"" }
 
 fn read_name(text: Str) -> Name {
   Name.of(text) else fail Refusal { message: "Type a name, with no control characters." }

@@ -1,10 +1,6 @@
 // The steps that can be undone and redone. The present study is its caller's.
-import ./change { Change }
+import ./step { Step }
 import ./study { Study }
-
-// An edit, a setting or a change. `words` follow "Undid" or "Redid". `tried` is the change that it
-// added by hand or from a suggestion, and `dropped` is the one that it dropped from the list.
-pub data Step { words: Text, tried: Change? = none, dropped: Change? = none }
 
 // `study` is what undoing the step gives, or once it's undone, what redoing it gives.
 data Entry { step: Step, study: Study }
