@@ -107,8 +107,8 @@ pub fn App.redo(edit self) {
   @notice = notice.after_redo(redone, @study)
 }
 
-pub fn App.ask(edit self, question: Question, take typed: Text = "") {
-  (@mode, @typed) = (:asking(question), typed)
+pub fn App.ask(edit self, question: Question) {
+  (@mode, @typed) = (:asking(question), question.opening_answer(@study.sheet))
 }
 
 pub fn App.show_help(edit self) { @mode = :helping }
@@ -119,10 +119,8 @@ pub fn App.cancel(edit self) { @mode = :browsing }
 pub fn App.edit_cell(edit self, first_key: Char?) {
   if @refuses_edit() { return }
   cell = @cursor.cell() else return @refuse(:empty_sheet)
-  @ask(
-    :cell(cell),
-    if first_key is some(key) { "{key}" } else { entry.cell_text(@study.sheet, cell) },
-  )
+  @ask(:cell(cell))
+  if first_key is some(key) { @typed = "{key}" }
 }
 
 // A refused answer stays on the screen, to be corrected.
@@ -198,7 +196,7 @@ pub fn App.erase(edit self) {
 
 pub fn App.ask_can_lose(edit self) {
   station = @cursor.station() else return @refuse(:no_station)
-  @ask(:can_lose(station), entry.level_text(@study.sheet.stations[station].can_lose))
+  @ask(:can_lose(station))
 }
 
 pub fn App.toggle_kept(edit self) {

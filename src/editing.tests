@@ -47,6 +47,12 @@ test "opening a cell and accepting it changes nothing, and leaves nothing to und
   expect user.state.study == Study(factory())
 }
 
+test "a blank level reads as unmeasured, and opens empty for a number to be typed" {
+  var user = Driver(Study(factory()))
+  expect user.press(up + end).contains("dB(A) at Boiler: unmeasured")
+  expect line_of(user.press("\r8"), "dB(A) at") == "dB(A) at Boiler: 8"
+}
+
 test "a refused answer can be corrected or abandoned" {
   var user = Driver(Study(factory()))
   screen = user.press("2000\r")

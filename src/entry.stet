@@ -43,33 +43,38 @@ pub fn Question.wording(self, study: Study) -> Text {
 // What's taken if nothing is typed.
 pub fn Question.default_answer(self, study: Study) -> Text {
   match self {
-    :cell(:level(_)) => unmeasured
+    :cell(:level(_)) => sheet.blank_level_word
     :cell(:minutes(_, _)) => "0"
     :limit => "{study.sheet.criteria.limit}"
     :exchange_rate => "{study.sheet.criteria.exchange_rate}"
     :suggested_cut | :quiet(_) => "{study.cut}"
-    :can_lose(_) => unknown
+    :can_lose(_) => sheet.blank_can_lose_word
     :swap(longest) => "{longest.minutes}"
     :cell(_) | :new_job | :new_station => ""
   }
 }
 
-const unmeasured = "unmeasured"
-pub const unknown = "unknown"
+// What the question opens holding. A blank is empty here, so that there's no word to delete.
+pub fn Question.opening_answer(self, grid: Sheet) -> Text {
+  match self {
+    :cell(:level(station)) if grid.stations[station].level is none => ""
+    :can_lose(station) if grid.stations[station].can_lose is none => ""
+    :cell(cell) => cell_text(grid, cell)
+    :can_lose(station) => grid.stations[station].can_lose_text()
+    :new_job | :new_station | :limit | :exchange_rate | :suggested_cut | :quiet(_) | :swap(_) => ""
+  }
+}
 
-// Returns what the cell holds, as it would be typed.
+// Returns what the cell holds, in words.
 pub fn cell_text(grid: Sheet, cell: Cell) -> Text {
   match cell {
     :station_name(station) => grid.stations[station].name
-    :level(station) => level_text(grid.stations[station].level)
+    :level(station) => grid.stations[station].level_text()
     :job_name(job) => grid.jobs[job].name
     :shift(job) => "{grid.jobs[job].shift}"
     :minutes(job, station) => "{grid.jobs[job].minutes[station]}"
   }
 }
-
-// Returns a level, or the most that a station can lose, as it would be typed.
-pub fn level_text(level: Level?) -> Text { level.map(decibels => "{decibels}") else "" }
 
 pub fn Question.answer(self, edit study: Study, typed: Str) {
   claim if self is :quiet(_) | :swap(_) { identical(study.sheet, (old study).sheet) }
@@ -116,7 +121,7 @@ fn read_decibels(text: Str) -> Decibels {
 }
 
 fn read_level(text: Str) -> Level? {
-  if text == unmeasured or text == "?" { return none }
+  if text == sheet.blank_level_word or text == "?" { return none }
   Level.of(read_decibels(text))
     else fail Refusal { message: "A level has to be from 0 to 160 dB(A)." }
 }
@@ -146,7 +151,7 @@ fn read_cut(text: Str) -> Cut {
 }
 
 fn read_can_lose(text: Str) -> Level? {
-  if text == unknown or text == "?" { return none }
+  if text == sheet.blank_can_lose_word or text == "?" { return none }
   Level.of(read_decibels(text))
     else fail Refusal { message: "The most it can lose has to be from 0 to 160 dB, or blank." }
 }

@@ -23,7 +23,16 @@ pub data Station {
   is_kept: Bool = false,
 }
 
-pub fn Station.level_text(self) -> Text { @level.map(level => "{level}") else "unmeasured" }
+// The word for each blank, wherever it's shown, exported or typed.
+pub const blank_level_word = "unmeasured"
+pub const blank_can_lose_word = "unknown"
+
+pub fn Station.level_text(self) -> Text { @level.map(level => "{level}") else blank_level_word }
+
+// `unit` follows a number, and not a blank.
+pub fn Station.can_lose_text(self, unit: Str = "") -> Text {
+  @can_lose.map(most => "{most}{unit}") else blank_can_lose_word
+}
 
 // `minutes` has an entry for each of the sheet's stations, in their order.
 pub data Job { name: Name, shift: Shift, minutes: List<Minutes> }

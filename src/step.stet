@@ -72,8 +72,8 @@ fn describe_answer(question: Question, before: Study, after: Study) -> Text {
     :suggested_cut => changing("the suggested cut", "{before.cut}", "{after.cut} dB")
     :can_lose(at) => changing(
       "the most dB that {was.stations[at].name} can lose",
-      was.stations[at].can_lose.map(most => "{most}") else entry.unknown,
-      now.stations[at].can_lose.map(most => "{most}") else entry.unknown,
+      was.stations[at].can_lose_text(),
+      now.stations[at].can_lose_text(),
     )
     :quiet(_) | :swap(_) => trying(after.changes[before.changes.size], now)
   }

@@ -84,8 +84,8 @@ fn status_line(state: App, shown: Sheet) {
 }
 
 fn settings_text(station: Station) -> Text {
-  most = station.can_lose.map(decibels => "{decibels} dB") else "unknown"
-  "Can lose: {most}  Kept: {if station.is_kept { "yes" } else { "no" }}"
+  kept = if station.is_kept { "yes" } else { "no" }
+  "Can lose: {station.can_lose_text(unit: " dB")}  Kept: {kept}"
 }
 
 // With nothing to report, it says which cell this is, since the grid shortens long names.
@@ -99,8 +99,7 @@ fn notice(state: App, shown: Sheet) -> Run {
 
 fn cell_hint(state: App, shown: Sheet) -> Text {
   cell = state.cursor.cell() else return "Press s to add a station, and j to add a job."
-  value = entry.cell_text(shown, cell)
-  "{Question.cell(cell).wording(state.study)}: {if value.is_empty() { "unmeasured" } else { value }}"
+  "{Question.cell(cell).wording(state.study)}: {entry.cell_text(shown, cell)}"
 }
 
 fn browse(edit state: App) {
