@@ -9,6 +9,7 @@ import ./export_file { Request, Result }
 import ./history { History, Timeline }
 import ./notice { Notice, Obstacle }
 import ./plan { Plan }
+import ./readiness
 import ./sheet { Minutes, Sheet }
 import ./step { Action, Step }
 import ./study { Study }
@@ -295,7 +296,7 @@ pub fn App.drop_selected_change(edit self) {
 }
 
 pub fn App.start_export(edit self) {
-  comparison.check_ready(@study) catch e { return @refuse(:cannot_export(e)) }
+  readiness.check(@study) catch e { return @refuse(:cannot_export(e)) }
   (@mode, @typed) = (:naming_export, "")
 }
 

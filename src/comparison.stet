@@ -2,39 +2,15 @@
 import csv
 import time
 import unicode
+import ./readiness
 import ./sheet { Sheet }
 import ./study { Study }
 import ./summary { Summary }
 
-// Why a study can't be exported yet.
-pub data NotReady { reason: Text }
-
-// A comparison is read by people who can't see the warnings on the screen, so it has to be whole.
-pub spec fn is_whole(study: Study) -> Bool {
-  study.sheet.jobs.size > 0
-    and every job in study.sheet.jobs { job.minutes.sum() == job.shift }
-    and study.has_only_changes_that_fit()
-}
-
-pub fn check_ready(study: Study) {
-  claim succeeds == is_whole(study)
-
-  if study.sheet.jobs.is_empty() { fail NotReady { reason: "there are no jobs" } }
-  for job in study.sheet.jobs {
-    if job.minutes_left() != 0 {
-      fail NotReady { reason: "{job.name}'s minutes don't add up to the shift" }
-    }
-  }
-
-  if study.outcome().misfits.find_where(misfit => misfit is not none) is some(at) {
-    fail NotReady { reason: "change {at + 1} no longer fits" }
-  }
-}
-
 pub fn to_csv(study: Study) -> Text {
-  claim succeeds == is_whole(study)
+  claim succeeds == readiness.is_whole(study)
 
-  check_ready(study)
+  readiness.check(study)
   (before, after) = (study.sheet, study.outcome().sheet)
   tables = [
     write_table(dose_rows(before, after), name_columns: [0, 4, 7]),

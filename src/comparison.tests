@@ -1,4 +1,5 @@
 import ./change { Quieting }
+import ./readiness { NotReady }
 import ./samples { factory, improved_factory, sheet_of }
 import ./sheet { Name }
 import ./sound { Criteria, Level }

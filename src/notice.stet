@@ -1,9 +1,9 @@
 // What the user is told after a command.
 import ./change { Change, Misfit, Swap }
-import ./comparison { NotReady }
 import ./cursor { Cell }
 import ./dose
 import ./entry { Refusal }
+import ./readiness { NotReady }
 import ./sheet { Sheet }
 import ./sound
 import ./step { Action, Step }

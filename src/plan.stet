@@ -1,8 +1,8 @@
 // A plan for quieting the whole factory, and what it would do.
 import ./change { Change, Cut, Quieting }
-import ./comparison
 import ./cuts
 import ./dose
+import ./readiness
 import ./sheet { Sheet }
 import ./sound { Level }
 import ./study { Study }
@@ -52,7 +52,7 @@ pub proof fn doses_are_as_planned(before: Sheet, chosen: [Level], after: Sheet, 
 
 // Fails for the same reasons as an export.
 pub fn for_study(study: Study) -> Plan {
-  claim succeeds == comparison.is_whole(study)
+  claim succeeds == readiness.is_whole(study)
   claim if succeeds {
     identical(result.study.sheet, study.sheet)
       and result.study.changes == study.changes + result.cuts
@@ -71,7 +71,7 @@ pub fn for_study(study: Study) -> Plan {
       and describe(result.after, result.study.outcome().sheet)
   }
 
-  comparison.check_ready(study)
+  readiness.check(study)
   changed = study.outcome().sheet
   chosen = cuts.choose(study.sheet, changed)
 

@@ -1,5 +1,5 @@
 import ./change { Swap }
-import ./comparison { NotReady }
+import ./readiness { NotReady }
 import ./samples { example, sheet_of }
 import ./sheet { Minutes }
 import ./sound { Level }
