@@ -1,3 +1,4 @@
+import csv
 import ./change { Quieting }
 import ./readiness { NotReady }
 import ./samples { factory, improved_factory, sheet_of }
