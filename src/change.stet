@@ -150,24 +150,9 @@ pub fn Change.apply(self, edit grid: Sheet) {
   claim succeeds == @fits(old grid)
   claim if succeeds { @turns(old grid, grid) }
   claim if fails { identical(grid, old grid) }
-  claim grid.criteria == old grid.criteria
-  claim grid.stations.size == old grid.stations.size and grid.jobs.size == old grid.jobs.size
 
-  // Nobody's shift gets longer or shorter.
-  claim every job in 0..grid.jobs.size {
-    grid.jobs[job].shift == (old grid).jobs[job].shift
-      and grid.jobs[job].minutes.sum() == (old grid).jobs[job].minutes.sum()
-  }
-
-  // All of the factory's work still gets done.
-  claim every station in 0..grid.stations.size {
-    minutes_worked(grid, station) == minutes_worked(old grid, station)
-  }
-
-  // An unmeasured station never gains a level.
-  claim every station in 0..grid.stations.size {
-    (grid.stations[station].level is none) == ((old grid).stations[station].level is none)
-  }
+  // Nobody works longer or shorter, and all of the factory's work still gets done.
+  claim has_same_work(old grid, grid)
 
   match self {
     :quiet(quieting) => quieting.apply(edit grid)
