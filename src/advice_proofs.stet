@@ -2,7 +2,7 @@
 part of advice
 
 // What a minute at a station adds, or 0 if it's unmeasured.
-spec fn intensity_at(grid: Sheet, station: Int) -> Int {
+spec fn station_intensity(grid: Sheet, station: Int) -> Int {
   level = grid.stations.get(station)?.level else return 0
   grid.criteria.intensity(level)
 }
@@ -27,7 +27,7 @@ spec fn is_safe_swap(grid: Sheet, job: Size, found: Suggestion) -> Bool {
     and grid.stations[trade.other_station].level is not none
     and found.saving > 0
     and found.saving
-      == (intensity_at(grid, trade.station) - intensity_at(grid, trade.other_station))
+      == (station_intensity(grid, trade.station) - station_intensity(grid, trade.other_station))
         * trade.minutes
     and is_measured_at(grid, trade.other_job)
     and exposure_at(grid, trade.other_job) + found.saving <= full_dose
@@ -44,8 +44,10 @@ proof fn quieting_is_good(grid: Sheet, job: Size, found: Suggestion) {
           is_measured_at(after, other) == is_measured_at(grid, other)
             and exposure_at(after, other)
               == exposure_at(grid, other)
-                - (intensity_at(grid, quieted.station) - intensity_at(after, quieted.station))
-                  * grid.jobs[other].minutes[quieted.station]
+                - (
+                  station_intensity(grid, quieted.station)
+                    - station_intensity(after, quieted.station)
+                ) * grid.jobs[other].minutes[quieted.station]
         }
       }
     } by {
@@ -60,7 +62,7 @@ proof fn effect_of_quieting(before: Sheet, after: Sheet, quieted: Quieting, job:
   claim is_measured_at(after, job) == is_measured_at(before, job)
   claim exposure_at(after, job)
     == exposure_at(before, job)
-      - (intensity_at(before, quieted.station) - intensity_at(after, quieted.station))
+      - (station_intensity(before, quieted.station) - station_intensity(after, quieted.station))
         * before.jobs[job].minutes[quieted.station]
 
   sum_differs_at(
@@ -93,7 +95,7 @@ proof fn swap_is_good(grid: Sheet, job: Size, found: Suggestion) {
 }
 
 spec fn exposure_gained(grid: Sheet, trade: Swap, job: Int, station: Int) -> Int {
-  Change.swap(trade).minutes_gained(job, station) * intensity_at(grid, station)
+  Change.swap(trade).minutes_gained(job, station) * station_intensity(grid, station)
 }
 
 proof fn effect_of_swap(before: Sheet, after: Sheet, trade: Swap, job: Int) {

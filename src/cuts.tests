@@ -1,4 +1,4 @@
-// Checks generated plans against the ticket's rule done slowly, and against what must hold.
+// Checks generated plans against the README's rule done slowly, and against what must hold.
 import ./change { Change, Cut, Quieting, Swap, SwapMinutes }
 import ./dose
 import ./plan
@@ -8,7 +8,7 @@ import ./study { Study }
 
 // These are few, so that ties and the edges of the rule come up often.
 const levels: [Level?] = [none, 4, 70, 82, 84, 85, 85.1, 88, 88, 90.5, 91, 94, 97.3, 104]
-const limits: [Level?] = [none, none, none, 0, 0.1, 3, 6.5, 20, 160]
+const can_lose_choices: [Level?] = [none, none, none, 0, 0.1, 3, 6.5, 20, 160]
 const hand_cuts: [Level] = [0, 0, 0, 0.1, 3, 6, 12]
 const stints: [Minutes] = [0, 0, 5, 30, 60, 120, 160, 240, 360]
 
@@ -22,7 +22,7 @@ fn study_of(picks: Picks) -> Study {
   study.set_criteria(Criteria { limit: 85, exchange_rate: picks.exchange_rate })
   for station, [level, most, by_hand] in picks.stations {
     study.add_station("Station {station}", pick(levels, level))
-    study.set_can_lose(station, pick(limits, most))
+    study.set_can_lose(station, pick(can_lose_choices, most))
     cut = Cut.of(pick(hand_cuts, by_hand)) else continue
     study.try_change(:quiet(Quieting { station, cut })) catch _ {}
   }

@@ -67,8 +67,8 @@ pub fn for_study(study: Study) -> Plan {
   }
 
   claim if succeeds {
-    describe(result.before, study.outcome().sheet)
-      and describe(result.after, result.study.outcome().sheet)
+    are_results_of(result.before, study.outcome().sheet)
+      and are_results_of(result.after, result.study.outcome().sheet)
   }
 
   readiness.check(study)
@@ -103,13 +103,13 @@ pub fn for_study(study: Study) -> Plan {
   }
 }
 
-spec fn describe(shown: [Summary], grid: Sheet) -> Bool {
+spec fn are_results_of(shown: [Summary], grid: Sheet) -> Bool {
   shown.size == grid.jobs.size
     and every at, job in grid.jobs { summary.describes(shown[at], grid, job) }
 }
 
 fn results(grid: Sheet) -> List<Summary> {
-  claim describe(result, grid)
+  claim are_results_of(result, grid)
 
   grid.jobs.map(job => summary.of(grid, job))
 }

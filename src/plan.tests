@@ -17,7 +17,7 @@ fn one_job(stations: [(Str, Level?)], take minutes: List<Minutes>) -> Study {
   Study(sheet_of(stations, [("Job", minutes)]))
 }
 
-test "the loudest station is listed first, and its limit moves the burden to the next" {
+test "the loudest station is listed first, and holding its cut back moves the burden to the next" {
   (most, listed, doses): (Level?, Str, Str) = each(
     (none, "Quiet Press by 4.7 dB, Quiet Grinder by 0.6 dB", "98.8% within, 99.8% within"),
     (4, "Quiet Press by 4.0 dB, Quiet Grinder by 4.1 dB", "99.9% within, 51.4% within"),

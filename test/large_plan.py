@@ -10,11 +10,11 @@ JOBS, STATIONS = 1000, 100
 # Every job visits every station, and many stations need a deep cut, which is the most work.
 random.seed(1)
 levels = [random.randint(900, 1600) for _ in range(STATIONS)]
-limits = [level - random.randint(780, 850) for level in levels]
+can_lose = [level - random.randint(780, 850) for level in levels]
 rows = [[random.randint(1, 9) for _ in range(STATIONS)] for _ in range(JOBS)]
 with open("factory.json", "w") as file:
     stations = [
-        {"name": f"Punch press {at} west", "level": levels[at] / 10, "can_lose": limits[at] / 10}
+        {"name": f"Punch press {at} west", "level": levels[at] / 10, "can_lose": can_lose[at] / 10}
         for at in range(STATIONS)
     ]
     jobs = [{"name": f"Job {at}", "shift": sum(row), "minutes": row} for at, row in enumerate(rows)]
@@ -43,6 +43,6 @@ heard = [level - cuts.get(at, 0) for at, level in enumerate(levels)]
 doses = [sum(spent * share_of_a_minute(level) for spent, level in zip(row, heard)) for row in rows]
 assert max(doses) <= 1 + 1e-9
 for at, cut in cuts.items():
-    assert cut <= limits[at]
+    assert cut <= can_lose[at]
     rise = share_of_a_minute(heard[at] + 1) - share_of_a_minute(heard[at])
     assert any(dose + row[at] * rise > 1 - 1e-9 for dose, row in zip(doses, rows)), at
