@@ -19,10 +19,13 @@ pub fn to_csv(take tables: List<List<Row>>) -> Text {
 
 fn write_table(take rows: List<Row>) -> Text {
   var writer = csv.Writer.for_people(',')
+  var texts = List<Text>(), formats = List<csv.ColumnFormat>()
   for row in take rows {
-    formats = row.map(format_of)
-    var texts = List<Text>()
+    // A table may have 100,000 rows, so they share these lists.
+    texts.clear()
+    formats.clear()
     for cell in take row {
+      formats.push(format_of(cell))
       match take cell {
         :name(text) | :plain(text) => texts.push(text)
       }
@@ -50,9 +53,8 @@ fn format_of(cell: Cell) -> csv.ColumnFormat {
 // Whether it has digits and letters, and every run of letters is a date's, as in SEP1 or 6 AM.
 fn is_like_a_date(name: Str) -> Bool {
   if not name.bytes.any(byte => byte.is_digit()) { return false }
-  parts = unicode.split_where(name, char => not unicode.is_letter(char))
-  runs = parts.filter(part => not part.is_empty())
-  not runs.is_empty() and runs.all(run => is_date_word(run))
+  runs = unicode.split_where(name, char => not unicode.is_letter(char))
+  runs.all(run => run.is_empty() or is_date_word(run)) and runs.any(run => not run.is_empty())
 }
 
 fn is_date_word(word: Str) -> Bool {
