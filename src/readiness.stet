@@ -6,13 +6,13 @@ pub data NotReady { reason: Text }
 
 // A comparison is read by people who can't see the warnings on the screen, and a plan has to judge
 // every job, so neither is made from part of a study.
-pub spec fn is_whole(study: study.Study) -> Bool {
+pub spec fn is_whole(study: Study) -> Bool {
   study.sheet.jobs.size > 0
     and every job in study.sheet.jobs { job.minutes.sum() == job.shift }
     and study.has_only_changes_that_fit()
 }
 
-pub fn check(study: study.Study) {
+pub fn check(study: Study) {
   claim succeeds == is_whole(study)
 
   if study.sheet.jobs.is_empty() { fail NotReady { reason: "there are no jobs" } }
