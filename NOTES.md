@@ -27,17 +27,17 @@ These are the ones that neither SPEC.md nor README.md gives.
 - No two jobs, and no two stations, share a name, whatever its case. Invisible characters count in a name, and names that differ only by those needn't look different.
 - Cells can only be edited on the sheet as measured. A job whose minutes don't add up is still kept and saved.
 - Emptying a level or some minutes also says that `u` undoes it, whether it's done by Delete, by `=`, or by typing a blank or 0 minutes. A cell that was already empty gets no message.
-- The history of steps starts with this run. An answer that's refused or changes nothing isn't a step, and adding a station and typing its level are two.
+- The history of steps starts with this run, and an undo or a redo is saved like any edit. An answer that's refused or changes nothing isn't a step, and adding a station and typing its level are two.
 
 **The grid**
 - All sound counts, with no threshold. A job with an unmeasured task is shown as over if its measured tasks alone are, and a station where it spends no time doesn't count.
 - A daily level has its dose's color. `v` also works on an empty sheet, and while I'm choosing a task to swap.
-- Names are told apart across the whole sheet, in view or not. Neither that nor showing a station's settings ever costs a station in view, or any part of a dose or a verdict. So if a narrow window, or doses in the billions of percent, leave no room under Largest for a name or its number, it's left out.
+- Names are told apart across the whole sheet, in view or not, and a shortened one never reads as another's whole name. Neither that nor showing a station's settings ever costs a station in view, or any part of a dose or a verdict. So if a narrow window, or doses in the billions of percent, leave no room under Largest for a name or its number, it's left out.
 
 **Changes**
 - A station's two settings can be set while it's unmeasured, and while the changes are shown. They're saved, as the changes are, but aren't exported. A kept station's minutes can still be edited.
 - A cut by hand that's more than the station has left to lose is refused, saying what's left. A change that stops fitting later gets a warning, until it fits again or is dropped.
-- A swap by hand may put a job over the limit or onto an unmeasured task. Its message stays in percent after `v`, and is red unless it's green. Redoing a suggested swap, or taking back dropping one, gives that message too.
+- A swap by hand may put a job over the limit or onto an unmeasured task. Its message stays in percent after `v`, and is red unless both jobs are within. Redoing a suggested swap, or taking back dropping one, gives that message too.
 - Suggestions are for one job at a time, and ignore cost. A suggested swap is between measured stations, with a colleague who is within the limit and has a lower dose. It's as long as best evens out their two doses, short of taking the colleague over, and each colleague's best is listed.
 - The panel suggests changes for the sheet that's shown, so on the sheet as measured a station has all that it can lose left.
 - A plan includes my changes whichever sheet is shown, even in its counts before, and a job works where my swaps have put it. It counts a job as its row would show it, and leaves no margin for an unmeasured task.
